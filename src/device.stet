@@ -1,0 +1,100 @@
+// The rules that each device follows. They use nothing but its own timer and the messages it gets.
+//
+// Timers don't agree on the time, and a message doesn't show how long it was on its way. So a
+// sender writes each deadline in terms of the *recipient's* timer, working from the newest reading
+// of that timer that it has seen. That reading can only be behind, so the deadline can only come
+// out early, and the recipient can judge it however late the message is.
+import ./offers { Clock, Id, Millis, Offer, Route, covers, is_better, shortlist }
+
+// A timer starts from zero at each boot, so a time means nothing without the boot that it's from.
+pub data Reading { boot: Size, time: Millis }
+
+// `links` is how far the sender is from the clock, and `expires` is on the recipient's timer.
+pub data Announcement { clock: Clock, links: Size, expires: Millis }
+
+pub data Message {
+  from: Id,
+  sent: Reading,
+  for_boot: Size?,  // The recipient's boot that the deadlines are for, if the sender knows of one.
+  announcements: List<Announcement>,
+}
+
+// A neighbor's timer had reached `sent` by the time that this device's timer read `received`.
+pub data Sighting { sent: Reading, received: Millis }
+
+pub type Device {
+  pub readonly clock: Clock,
+  pub readonly lifetime: Millis,  // How long an announcement lasts. It's the same on all devices.
+  pub readonly boot: Size,        // Counts restarts. It's all that has to survive a crash.
+  pub readonly sightings: Map<Id, Sighting>,
+  pub readonly offers: List<Offer>,
+}
+  claim every offer in @offers { is_better(offer.route, own_route(@clock)) }
+  claim every i in 0..@offers.size, j in i..@offers.size {
+    not is_better(@offers[j].route, @offers[i].route)
+  }
+
+pub fn Device.new(clock: Clock, lifetime: Millis, boot: Size = 0) -> Device {
+  Device { clock, lifetime, boot, sightings: Map(), offers: [] }
+}
+
+pub fn own_route(clock: Clock) -> Route { Route { clock, links: 0, via: clock.id } }
+
+// The offer that the device follows, or none if it's running on its own clock.
+pub fn Device.followed(self, now: Millis) -> Offer? {
+  claim if result is some(offer) { @offers.has(offer) and offer.expires > now }
+  claim every other in @offers {
+    other.expires <= now or (result is some(offer) and not is_better(other.route, offer.route))
+  }
+
+  @offers.first_where(offer => offer.expires > now)
+}
+
+// The device's reference, and the neighbor that it follows it through.
+pub fn Device.choice(self, now: Millis) -> Route { @followed(now)?.route else own_route(@clock) }
+
+// Announces the device's own clock, and relays every offer that it holds.
+pub fn Device.message_for(self, neighbor: Id, now: Millis) -> Message {
+  sent = Reading { boot: @boot, time: now }
+  sighting = @sightings.get(neighbor)
+    else return Message { from: @clock.id, sent, for_boot: none, announcements: [] }
+
+  shift = sighting.sent.time - sighting.received
+  own = Offer { route: own_route(@clock), expires: now + @lifetime }
+  announcements = (@offers.filter(offer => offer.expires > now) + [own]).map(offer => Announcement {
+    clock: offer.route.clock,
+    links: offer.route.links,
+    expires: offer.expires + shift,
+  })
+
+  Message { from: @clock.id, sent, for_boot: sighting.sent.boot, announcements }
+}
+
+pub fn Device.receive(edit self, message: Message, now: Millis) {
+  if is_news(message.sent, @sightings.get(message.from)) {
+    @sightings[message.from] = Sighting { sent: message.sent, received: now }
+  }
+
+  if message.for_boot != @boot or @is_waiting(now) { return }
+  heard = message.announcements
+    .filter(announcement => outranks(announcement.clock, @clock))
+    .map(announcement => offer_of(announcement, message.from))
+  @offers = shortlist(@offers + heard, now)
+}
+
+// Others may still be following a restarted device on the strength of offers that it has forgotten.
+// Following one of them could close a circle, so it follows nobody until those have all expired.
+pub fn Device.is_waiting(self, now: Millis) -> Bool { @boot > 0 and now < @lifetime }
+
+fn is_news(sent: Reading, known: Sighting?) -> Bool {
+  sighting = known else return true
+  (sent.boot, sent.time) > (sighting.sent.boot, sighting.sent.time)
+}
+
+fn outranks(a: Clock, b: Clock) -> Bool { (a.rank, a.id) < (b.rank, b.id) }
+
+// What an announcement offers to a device that hears it from the neighbor `via`.
+pub fn offer_of(announcement: Announcement, via: Id) -> Offer {
+  route = Route { clock: announcement.clock, links: announcement.links + 1, via }
+  Offer { route, expires: announcement.expires }
+}

@@ -1,0 +1,77 @@
+const lifetime = 1000
+const desk = Clock { rank: 1, id: 7 }
+const rack = Clock { rank: 2, id: 3 }
+const amp = Clock { rank: 3, id: 5 }
+
+// `to` greets `from`, which answers. It takes no time, and both timers read `now`.
+fn tell(edit from: Device, edit to: Device, now: Millis) {
+  from.receive(to.message_for(from.clock.id, now), now)
+  to.receive(from.message_for(to.clock.id, now), now)
+}
+
+test "a device follows a better clock, and not a worse one" {
+  var better = Device(desk, lifetime), worse = Device(amp, lifetime)
+  expect worse.choice(0) == Route { clock: amp, links: 0, via: amp.id }
+  tell(edit better, edit worse, 10)
+  tell(edit worse, edit better, 20)
+  expect worse.choice(20) == Route { clock: desk, links: 1, via: desk.id }
+  expect better.choice(20) == Route { clock: desk, links: 0, via: desk.id }
+}
+
+test "the lower identity wins between equal clocks" {
+  var low = Device(Clock { rank: 1, id: 1 }, lifetime)
+  var high = Device(Clock { rank: 1, id: 2 }, lifetime)
+  tell(edit low, edit high, 10)
+  tell(edit high, edit low, 20)
+  expect low.choice(20).clock.id == 1 and high.choice(20).clock.id == 1
+}
+
+test "relaying counts a link, adds no life, and passes on the fallback too" {
+  var first = Device(desk, lifetime), second = Device(rack, lifetime), third = Device(amp, lifetime)
+  tell(edit first, edit second, 10)
+  tell(edit second, edit third, 900)
+  expect third.choice(1009) == Route { clock: desk, links: 2, via: rack.id }
+  expect third.choice(1010) == Route { clock: rack, links: 1, via: rack.id }
+  expect third.choice(1900) == Route { clock: amp, links: 0, via: amp.id }
+}
+
+test "a deadline carries over between timers that disagree" {
+  var sender = Device(desk, lifetime), recipient = Device(amp, lifetime)
+
+  // The sender's timer is 50,000 ahead, and the greeting takes 30 to reach it.
+  sender.receive(recipient.message_for(desk.id, 0), 50_030)
+  recipient.receive(sender.message_for(amp.id, 50_100), 105)
+  expect recipient.choice(1069).clock == desk
+  expect recipient.choice(1070).clock == amp
+}
+
+test "a late announcement is refused, even by a device that never heard of its clock" {
+  var sender = Device(desk, lifetime), recipient = Device(amp, lifetime)
+  sender.receive(recipient.message_for(desk.id, 0), 0)
+  recipient.receive(sender.message_for(amp.id, 0), 1000)
+  expect recipient.choice(1000).clock == amp
+}
+
+test "an announcement from before a restart is refused, though the new timer makes it look fresh" {
+  var sender = Device(desk, lifetime), restarted = Device(amp, lifetime, boot: 1)
+  sender.receive(Device(amp, lifetime).message_for(desk.id, 9000), 9000)
+  restarted.receive(sender.message_for(amp.id, 9000), 2000)
+  expect restarted.choice(2000).clock == amp
+}
+
+test "a late greeting doesn't replace a newer one" {
+  var sender = Device(desk, lifetime), restarted = Device(amp, lifetime, boot: 1)
+  sender.receive(restarted.message_for(desk.id, 2000), 2000)
+  sender.receive(restarted.message_for(desk.id, 5), 2000)
+  sender.receive(Device(amp, lifetime).message_for(desk.id, 9000), 2000)
+  restarted.receive(sender.message_for(amp.id, 2000), 2000)
+  expect restarted.choice(2999).clock == desk
+}
+
+test "a restarted device follows nobody for one lifetime" {
+  var sender = Device(desk, lifetime), restarted = Device(amp, lifetime, boot: 1)
+  tell(edit sender, edit restarted, 999)
+  expect restarted.choice(999).clock == amp
+  tell(edit sender, edit restarted, 1000)
+  expect restarted.choice(1000).clock == desk
+}
