@@ -4,7 +4,7 @@
 // sender writes each deadline in terms of the *recipient's* timer, working from the newest reading
 // of that timer that it has seen. That reading can only be behind, so the deadline can only come
 // out early, and the recipient can judge it however late the message is.
-import ./offers { Clock, Id, Millis, Offer, Route, covers, is_better, shortlist }
+import ./offers { Clock, Id, Millis, Offer, Route, covers, is_as_good, is_better, shortlist }
 
 // A timer starts from zero at each boot, so a time means nothing without the boot that it's from.
 pub data Reading { boot: Size, time: Millis }
@@ -51,10 +51,39 @@ pub fn Device.followed(self, now: Millis) -> Offer? {
 }
 
 // The device's reference, and the neighbor that it follows it through.
-pub fn Device.choice(self, now: Millis) -> Route { @followed(now)?.route else own_route(@clock) }
+pub fn Device.choice(self, now: Millis) -> Route {
+  claim result == own_route(@clock)
+    or any offer in @offers { offer.route == result and offer.expires > now }
+  claim not is_better(own_route(@clock), result)
+  claim every offer in @offers { offer.expires <= now or not is_better(offer.route, result) }
+
+  @followed(now)?.route else own_route(@clock)
+}
+
+// Whether the device can itself follow `clock`, from `links` away, until its timer reads `until`.
+pub spec fn Device.can_offer(self, clock: Clock, links: Int, until: Int, now: Int) -> Bool {
+  (clock == @clock and links == 0 and until == now + @lifetime) or any offer in @offers {
+    offer.route.clock == clock and offer.route.links == links and offer.expires == until
+  }
+}
+
+// Whether `offer` is `announcement`, heard from `via` and counting the link that it crossed.
+pub spec fn is_made_from(offer: Offer, announcement: Announcement, via: Id) -> Bool {
+  offer.route.clock == announcement.clock
+    and offer.route.links == announcement.links + 1
+    and offer.route.via == via
+    and offer.expires == announcement.expires
+}
 
 // Announces the device's own clock, and relays every offer that it holds.
 pub fn Device.message_for(self, neighbor: Id, now: Millis) -> Message {
+  claim result.from == @clock.id and result.sent == Reading { boot: @boot, time: now }
+  claim result.for_boot == @sightings.get(neighbor)?.sent.boot
+  claim every made in result.announcements {
+    @sightings.get(neighbor) is some(seen)
+      and @can_offer(made.clock, made.links, made.expires - seen.sent.time + seen.received, now)
+  }
+
   sent = Reading { boot: @boot, time: now }
   sighting = @sightings.get(neighbor)
     else return Message { from: @clock.id, sent, for_boot: none, announcements: [] }
@@ -71,6 +100,34 @@ pub fn Device.message_for(self, neighbor: Id, now: Millis) -> Message {
 }
 
 pub fn Device.receive(edit self, message: Message, now: Millis) {
+  claim @clock == old @clock and @lifetime == old @lifetime and @boot == old @boot
+  claim every id: Id {
+    @sightings.get(id) == (old @sightings).get(id)
+      or (id == message.from
+        and @sightings.get(id) == Sighting { sent: message.sent, received: now })
+  }
+
+  // Nothing is made up.
+  spec is_accepted = message.for_boot == old @boot and (old @boot == 0 or now >= old @lifetime)
+  claim every offer in @offers {
+    (old @offers).has(offer)
+      or (is_accepted
+        and any heard in message.announcements { is_made_from(offer, heard, message.from) })
+  }
+
+  // Nothing is dropped unless it has expired, or what's kept is as good for as long.
+  claim every offer in old @offers {
+    offer.expires <= now or any kept in @offers { covers(kept, offer.route, offer.expires) }
+  }
+
+  claim every heard in message.announcements {
+    if is_accepted and heard.expires > now {
+      is_as_good(own_route(@clock), heard.clock, heard.links + 1) or any kept in @offers {
+        is_as_good(kept.route, heard.clock, heard.links + 1) and kept.expires >= heard.expires
+      }
+    }
+  }
+
   if is_news(message.sent, @sightings.get(message.from)) {
     @sightings[message.from] = Sighting { sent: message.sent, received: now }
   }
@@ -84,7 +141,7 @@ pub fn Device.receive(edit self, message: Message, now: Millis) {
 
 // Others may still be following a restarted device on the strength of offers that it has forgotten.
 // Following one of them could close a circle, so it follows nobody until those have all expired.
-pub fn Device.is_waiting(self, now: Millis) -> Bool { @boot > 0 and now < @lifetime }
+fn Device.is_waiting(self, now: Millis) -> Bool { @boot > 0 and now < @lifetime }
 
 fn is_news(sent: Reading, known: Sighting?) -> Bool {
   sighting = known else return true
@@ -94,7 +151,7 @@ fn is_news(sent: Reading, known: Sighting?) -> Bool {
 fn outranks(a: Clock, b: Clock) -> Bool { (a.rank, a.id) < (b.rank, b.id) }
 
 // What an announcement offers to a device that hears it from the neighbor `via`.
-pub fn offer_of(announcement: Announcement, via: Id) -> Offer {
+fn offer_of(announcement: Announcement, via: Id) -> Offer {
   route = Route { clock: announcement.clock, links: announcement.links + 1, via }
   Offer { route, expires: announcement.expires }
 }

@@ -23,6 +23,13 @@ pub spec fn is_better(a: Route, b: Route) -> Bool {
   a.links < b.links
 }
 
+// Whether `route` is at least as good as following `clock` from `links` away.
+pub spec fn is_as_good(route: Route, clock: Clock, links: Int) -> Bool {
+  if route.clock.rank != clock.rank { return route.clock.rank < clock.rank }
+  if route.clock.id != clock.id { return route.clock.id < clock.id }
+  route.links <= links
+}
+
 // Whether `offer` is at least as good as `route`, and lasts at least until `until`.
 pub spec fn covers(offer: Offer, route: Route, until: Int) -> Bool {
   not is_better(route, offer.route) and offer.expires >= until
