@@ -29,7 +29,9 @@ pub type Device {
   pub readonly sightings: Map<Id, Sighting>,
   pub readonly offers: List<Offer>,
 }
-  claim every offer in @offers { is_better(offer.route, own_route(@clock)) }
+  claim every offer in @offers {
+    offer.route.links > 0 and is_better(offer.route, own_route(@clock))
+  }
   claim every i in 0..@offers.size, j in i..@offers.size {
     not is_better(@offers[j].route, @offers[i].route)
   }

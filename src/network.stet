@@ -2,20 +2,26 @@
 //
 // The caller decides who sends to whom and when, what arrives and what crashes. So whatever holds
 // of a Network holds for every layout, and for any loss, delay, repeat or split.
-import ./device { Device, Message }
+import ./device { Device, Message, Reading, own_route }
 import ./offers { Clock, Id, Millis, Route }
 
 // Names a message that's on its way.
 pub type Ticket = Size
 
+// For each clock, the true time of its newest message that has led to this place by some chain of
+// messages. Only proofs see it, and it takes no account of what the messages say.
+type News = ProofOnly<List<Millis>>
+
+const never_heard = Int.min_value()
+
 pub data Station {
   device: Device,
   is_up: Bool,
-  started: Millis,     // The true time at which the device's timer read zero.
-  last_sent: Millis?,  // The true time of its latest message.
+  started: Millis,  // The true time at which the device's timer read zero.
+  news: News,
 }
 
-data Packet { to: Id, message: Message }
+data Packet { to: Id, message: Message, news: News }
 
 pub type Network {
   pub readonly lifetime: Millis,
@@ -24,14 +30,64 @@ pub type Network {
   in_flight: Map<Ticket, Packet>,
   next_ticket: Ticket,
 }
+  claim every id, station in @stations {
+    station.device.clock.id == id
+      and station.device.lifetime == @lifetime
+      and station.news.size == @stations.size
+  }
+  claim every _, packet in @in_flight {
+    packet.to < @stations.size and packet.news.size == @stations.size
+  }
+  claim every station in @stations {
+    every time in station.news { time <= @now }
+  }
+  claim every _, packet in @in_flight {
+    every time in packet.news { time <= @now }
+  }
+
+  // Nobody believes that another's timer is further on than it is.
+  claim every station in @stations {
+    every id, seen in station.device.sightings {
+      had_reached(@stations, id, seen.sent, station.started + seen.received)
+    }
+  }
+  claim every _, packet in @in_flight {
+    had_reached(@stations, packet.message.from, packet.message.sent, @now)
+      and (packet.message.for_boot else 0) <= @stations[packet.to].device.boot
+  }
+
+  // So no deadline, in true time, is more than a lifetime after the clock's own announcement.
+  claim every station in @stations {
+    every offer in station.device.offers {
+      is_within_life(station.news, offer.route.clock, station.started + offer.expires, @lifetime)
+    }
+  }
+  claim every _, packet in @in_flight {
+    recipient = @stations[packet.to]
+    packet.message.for_boot != recipient.device.boot or every made in packet.message.announcements {
+      is_within_life(packet.news, made.clock, recipient.started + made.expires, @lifetime)
+    }
+  }
+
+// Whether the timer of device `id` had reached `reading` by the true time `time`.
+spec fn had_reached(stations: [Station], id: Id, reading: Reading, time: Int) -> Bool {
+  id < stations.size
+    and reading.boot <= stations[id].device.boot
+    and (reading.boot < stations[id].device.boot or stations[id].started + reading.time <= time)
+}
+
+spec fn is_within_life(news: [Int], clock: Clock, time: Int, lifetime: Int) -> Bool {
+  clock.id < news.size and time <= news[clock.id] + lifetime
+}
 
 // Powers on one device for each rank. A device's identity is its position.
 pub fn Network.new(ranks: [Int], lifetime: Millis) -> Network {
+  no_news: News = proof_only(List.filled(ranks.size, never_heard))
   stations = List.filled_by(ranks.size, id => Station {
     device: Device(Clock { rank: ranks[id], id }, lifetime),
     is_up: true,
     started: 0,
-    last_sent: none,
+    news: no_news,
   })
 
   Network { lifetime, now: 0, stations, in_flight: Map(), next_ticket: 0 }
@@ -40,6 +96,18 @@ pub fn Network.new(ranks: [Int], lifetime: Millis) -> Network {
 // What a device follows now, or none if it's down.
 pub fn Network.choice(self, id: Id) -> Route? {
   require id < @stations.size
+
+  claim (result is not none) == @stations[id].is_up
+
+  // Another device's clock is in control only for a lifetime after the newest of its messages that
+  // got through, by whatever path and however late.
+  claim if result is some(route) and route.links > 0 {
+    route.clock.id < @stations.size and @now < @stations[id].news[route.clock.id] + @lifetime
+  }
+
+  claim if result is some(route) and route.links == 0 {
+    route == own_route(@stations[id].device.clock)
+  }
 
   station = @stations[id]
   if station.is_up { station.device.choice(@now - station.started) } else { none }
@@ -65,19 +133,27 @@ pub fn Network.send(edit self, from: Id, to: Id) -> Ticket {
   require from < @stations.size, to < @stations.size, @stations[from].is_up
 
   message = @stations[from].device.message_for(to, @now - @stations[from].started)
-  @stations[from].last_sent = @now
+  news: News = proof_only(@stations[from].news.with_item_at(from, @now))
   ticket = @next_ticket
   @next_ticket += 1
-  @in_flight[ticket] = Packet { to, message }
+  @in_flight[ticket] = Packet { to, message, news }
   ticket
 }
 
 pub fn Network.deliver(edit self, ticket: Ticket) {
   packet = @in_flight.swap_remove(ticket) else panic("a ticket is used only once")
   edit station = @stations[packet.to]
-  if station.is_up {
-    station.device.receive(packet.message, @now - station.started)
-  }
+  if not station.is_up { return }
+  station.device.receive(packet.message, @now - station.started)
+  station.news = proof_only(newest(station.news, packet.news))
+}
+
+spec fn newest(a: [Int], b: [Int]) -> [Int] {
+  require a.size == b.size
+  claim result.size == a.size
+  claim every i in 0..a.size { result[i] == max(a[i], b[i]) }
+
+  range_list(0, a.size).map(i => max(a[i], b[i]))
 }
 
 pub fn Network.lose(edit self, ticket: Ticket) { @in_flight.swap_remove(ticket) }

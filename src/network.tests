@@ -47,9 +47,9 @@ test "a choice lapses at the time that was predicted, on a timer that started la
 const device_count = 5
 
 // For each clock, the true time of its newest announcement that could have reached some place.
-type News = List<Millis?>
+type TrackedNews = List<Millis?>
 
-data Held { ticket: Ticket, to: Id, news: News }
+data Held { ticket: Ticket, to: Id, news: TrackedNews }
 
 // Following neighbors from `start` ends at a device that follows nobody.
 fn Network.leads_out(self, start: Id) -> Bool {
@@ -67,7 +67,7 @@ fn Network.leads_out(self, start: Id) -> Bool {
 test "a hostile network makes no circle and revives no expired clock" (seed: u32) {
   var rng = random.new(seed)
   var network = Network(List.filled_by(device_count, _ => rng.below(3)), lifetime)
-  var heard: List<News> = List.filled(device_count, List.filled(device_count, none))
+  var heard: List<TrackedNews> = List.filled(device_count, List.filled(device_count, none))
   var held = List<Held>()
   for _ in 0..1500 {
     id = rng.below(device_count)
