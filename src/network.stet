@@ -3,7 +3,7 @@
 // The caller decides who sends to whom and when, what arrives and what crashes. So whatever holds
 // of a Network holds for every layout, and for any loss, delay, repeat or split.
 import ./device { Device, Message, Reading, own_route }
-import ./offers { Clock, Id, Millis, Route }
+import ./offers { Clock, Id, Millis, Route, is_as_good, is_better }
 
 // Names a message that's on its way.
 pub type Ticket = Size
@@ -68,6 +68,47 @@ pub type Network {
       is_within_life(packet.news, made.clock, recipient.started + made.expires, @lifetime)
     }
   }
+
+  // Whoever made an offer stands behind it for as long as it lasts. This is what rules out circles.
+  claim every station in @stations {
+    every offer in station.device.offers {
+      route = offer.route
+      route.via < @stations.size
+        and stands_behind(
+          @stations[route.via],
+          route.clock,
+          route.links - 1,
+          station.started + offer.expires,
+          @now,
+        )
+    }
+  }
+  claim every _, packet in @in_flight {
+    sender = @stations[packet.message.from]
+    recipient = @stations[packet.to]
+    packet.message.for_boot != recipient.device.boot or every made in packet.message.announcements {
+      stands_behind(sender, made.clock, made.links, recipient.started + made.expires, @now)
+    }
+  }
+  claim every station in @stations {
+    not waits_until(station, @now + 1) or station.device.offers.is_empty()
+  }
+
+// Whether, from `now` until `time`, a station will either follow nobody or do at least as well as
+// `clock` from `links` away.
+spec fn stands_behind(station: Station, clock: Clock, links: Int, time: Int, now: Int) -> Bool {
+  time <= now
+    or waits_until(station, time)
+    or is_as_good(own_route(station.device.clock), clock, links)
+    or any offer in station.device.offers {
+      is_as_good(offer.route, clock, links) and time <= station.started + offer.expires
+    }
+}
+
+// Whether a station's wait after a restart lasts until `time`.
+spec fn waits_until(station: Station, time: Int) -> Bool {
+  station.device.boot > 0 and time <= station.started + station.device.lifetime
+}
 
 // Whether the timer of device `id` had reached `reading` by the true time `time`.
 spec fn had_reached(stations: [Station], id: Id, reading: Reading, time: Int) -> Bool {
@@ -172,4 +213,40 @@ pub fn Network.restart(edit self, id: Id) {
   station.device = Device(station.device.clock, @lifetime, boot: station.device.boot + 1)
   station.is_up = true
   station.started = @now
+}
+
+// A device follows a neighbor only if that one follows nobody, or has a strictly better route.
+pub proof fn leads_uphill(network: Network, id: Id) {
+  require id < network.stations.size
+
+  claim if network.choice(id) is some(route) and route.links > 0 {
+    route.via < network.stations.size
+      and if network.choice(route.via) is some(next) and next.links > 0 { is_better(next, route) }
+  }
+}
+
+// If each device in `chain` follows the next one, then the chain doesn't end where it began.
+pub proof fn no_circle(network: Network, chain: [Id]) {
+  require chain.size >= 2, every id in chain { id < network.stations.size }
+  require every i in 1..chain.size {
+    network.choice(chain[i - 1]) is some(route) and route.links > 0 and route.via == chain[i]
+  }
+
+  claim chain[0] != chain[chain.size - 1]
+
+  chain_leads_uphill(network, chain, chain.size - 1)
+}
+
+proof fn chain_leads_uphill(network: Network, chain: [Id], at: Int) {
+  require 1 <= at < chain.size, every id in chain { id < network.stations.size }
+  require every i in 1..chain.size {
+    network.choice(chain[i - 1]) is some(route) and route.links > 0 and route.via == chain[i]
+  }
+
+  claim if network.choice(chain[at]) is some(route) and route.links > 0 {
+    network.choice(chain[0]) is some(first) and is_better(route, first)
+  }
+
+  leads_uphill(network, chain[at - 1])
+  if at > 1 { chain_leads_uphill(network, chain, at - 1) }
 }
