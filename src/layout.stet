@@ -48,3 +48,20 @@ pub data Layout {
   lifetime: Period? = none,
   end: Time? = none,
 }
+
+// A stretch of a run, which begins with its events and lasts until the next ones.
+pub data Phase { start: Time, events: List<Event> }
+
+// The first phase starts at power on, even if nothing else happens then.
+pub fn Layout.phases(self) -> List<Phase> {
+  var phases: List<Phase> = [Phase { start: 0, events: [] }]
+  for event in @events {
+    if phases[phases.size - 1].start != event.at {
+      phases.push(Phase { start: event.at, events: [] })
+    }
+
+    phases[phases.size - 1].events.push(event)
+  }
+
+  phases
+}
