@@ -1,0 +1,67 @@
+// Chooses how long announcements last, and how long a run gets to settle.
+//
+// Relaying never extends an announcement, so it has to last the whole way to the farthest device.
+// But a dead clock stays in control until its announcements expire, so shorter is better.
+import ./hall { Conditions, Hall }
+import ./layout { Layout, Period, max_time }
+import ./offers { Millis }
+
+// A run of lost messages that's less likely than this isn't allowed for.
+const negligible_chance = 1e-6
+
+pub data Timing {
+  lifetime: Period,
+  advised_lifetime: Period,  // Long enough for every phase of the layout.
+  time_to_settle: Millis,    // From a change until every device has to be right.
+  end: Millis,
+}
+
+// The advised lifetime would be longer than any time that can be written.
+pub data TooSlow {}
+
+pub fn Timing.of(layout: Layout) -> Timing {
+  var hall = Hall(layout), advised_lifetime: Period = 1
+  for phase in layout.phases() {
+    for event in phase.events { hall.apply(event.change) }
+    advised_lifetime = max(advised_lifetime, lifetime_for(hall, layout.interval))
+  }
+
+  lifetime = layout.lifetime else advised_lifetime
+
+  // It takes one lifetime for old announcements to expire, and another for new ones to spread. By
+  // default the run goes on for a third, to show that it stays settled.
+  longer = max(lifetime, advised_lifetime)
+  end = layout.end else ((layout.events.last()?.at else 0) + 3 * longer)
+  Timing { lifetime, advised_lifetime, time_to_settle: 2 * longer, end }
+}
+
+// Allows for the longest path in use, and for one link more.
+fn lifetime_for(hall: Hall, interval: Period) -> Period {
+  var farthest = 0
+  for right in hall.right_routes() {
+    if right is some(route) { farthest = max(farthest, route.links) }
+  }
+
+  if farthest == 0 { return interval }  // No announcement has anywhere to go.
+  lifetime = F64(farthest + 1) * time_per_link(hall.conditions, interval)
+  lifetime.to_int(1, max_time) else fail TooSlow {}
+}
+
+// How much life an announcement can use up on one link: waiting for a message to get through, that
+// message's delay, and the delay of the timer reading that its deadline was worked out from.
+fn time_per_link(conditions: Conditions, interval: Period) -> F64 {
+  Conditions { loss, delay, late, .. } = conditions
+
+  // Late messages can be waited for or written off as lost, whichever is quicker.
+  waiting = tries_needed(loss) * F64(interval) + F64(2 * (delay.most + late.most))
+  lost_or_late = loss + (1.0 - loss) * late.chance
+  writing_off = tries_needed(lost_or_late) * F64(interval) + F64(2 * delay.most)
+  min(waiting, writing_off)
+}
+
+// How many messages it takes to be all but sure that one arrives.
+fn tries_needed(loss: F64) -> F64 {
+  if loss <= 0.0 { return 1.0 }
+  if loss >= 1.0 { return F64.infinity() }
+  (negligible_chance.ln() / loss.ln()).ceil()
+}
