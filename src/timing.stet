@@ -3,7 +3,7 @@
 // Relaying never extends an announcement, so it has to last the whole way to the farthest device.
 // But a dead clock stays in control until its announcements expire, so shorter is better.
 import ./hall { Conditions, Hall }
-import ./layout { Layout, Period, max_time }
+import ./layout { Layout, Period, Time, max_time }
 import ./offers { Millis }
 
 // A run of lost messages that's less likely than this isn't allowed for.
@@ -13,11 +13,11 @@ pub data Timing {
   lifetime: Period,
   advised_lifetime: Period,  // Long enough for every phase of the layout.
   time_to_settle: Millis,    // From a change until every device has to be right.
-  end: Millis,
+  end: Time,
 }
 
-// The advised lifetime would be longer than any time that can be written.
-pub data TooSlow {}
+// The lifetime or the whole run would be longer than any time that can be written.
+pub data TooLong {}
 
 pub fn Timing.of(layout: Layout) -> Timing {
   var hall = Hall(layout), advised_lifetime: Period = 1
@@ -31,7 +31,8 @@ pub fn Timing.of(layout: Layout) -> Timing {
   // It takes one lifetime for old announcements to expire, and another for new ones to spread. By
   // default the run goes on for a third, to show that it stays settled.
   longer = max(lifetime, advised_lifetime)
-  end = layout.end else ((layout.events.last()?.at else 0) + 3 * longer)
+  last_event = layout.events.last()?.at else 0
+  end = layout.end else Time.of(last_event + 3 * longer) else fail TooLong {}
   Timing { lifetime, advised_lifetime, time_to_settle: 2 * longer, end }
 }
 
@@ -44,7 +45,7 @@ fn lifetime_for(hall: Hall, interval: Period) -> Period {
 
   if farthest == 0 { return interval }  // No announcement has anywhere to go.
   lifetime = F64(farthest + 1) * time_per_link(hall.conditions, interval)
-  lifetime.to_int(1, max_time) else fail TooSlow {}
+  lifetime.to_int(1, max_time) else fail TooLong {}
 }
 
 // How much life an announcement can use up on one link: waiting for a message to get through, that

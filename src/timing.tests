@@ -35,6 +35,7 @@ test "a run gets time to settle after its last event, even if its lifetime is to
   expect timing_with("end 5ms").end == 5
 }
 
-test "a lifetime that's too long to represent is refused" {
-  expect timing_with("interval 30000y") fails TooSlow {}
+test "a lifetime or a run that's too long to represent is refused" {
+  expect timing_with("interval 30000y") fails TooLong {}
+  expect timing_with("interval 10000y") fails TooLong {}
 }
