@@ -77,3 +77,8 @@ test "a seed repeats its run, and another seed gives another" {
   expect run_ring(lines, 1) == run_ring(lines, 1)
   expect run_ring(lines, 1) != run_ring(lines, 2)
 }
+
+test "a device that never hears a live announcement is unstable, though it never switches" {
+  outcome = run_ring("lifetime 1ms").outcomes[0]
+  expect outcome.references() == [0, 1, 2, 3] and outcome.verdict == :unstable
+}
