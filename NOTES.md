@@ -6,6 +6,9 @@
 - **May devices follow one another in a circle for a moment?** The spec only forbids staying in one.
   Here a circle never forms at all. The price is that a restarted device stays on its own clock for
   one announcement lifetime before it follows anyone.
+- **Do the devices' timers drift?** The spec leaves out adjusting clocks, so timers here may disagree
+  on the time but run at one rate. Real devices would have to take a margin for drift off each
+  deadline, and add it to the wait after a restart.
 
 ## Rules that must always hold
 1. Once things settle, every device in a connected segment names the same reference.
@@ -15,3 +18,18 @@
    often it's relayed.
 5. Devices never follow one another in a circle.
 6. The same layout and seed always give the same report, and it never calls a wrong state settled.
+
+## Other rules that a user would notice
+- All devices share one interval and one lifetime, and a device's rank doesn't change during a run.
+- Between paths of one length, the neighbor with the lower id wins.
+- A device announces to a neighbor only after it has heard from it, so joining takes a round trip.
+- A device doesn't detect a cut link or a dead neighbor. It keeps that route until it expires.
+- While a restarted device waits, it announces its own clock and relays nothing. Devices whose only
+  path is through it may fall back to another clock meanwhile. There's no wait at first power on.
+- Restarting a running device reboots it. Crashing one that's down, or cutting a cut link, does nothing.
+- Changes at the same time apply in the order that they're written.
+- A message is lost if its link is cut when it's sent or when it arrives, or if its recipient is down
+  when it arrives. So it can outlive its sender, or outlast a split.
+- Under `loss 100%`, each device counts as a segment of its own.
+- Devices get two lifetimes to settle after a change. If the layout's lifetime is shorter than the
+  default would be, the report warns of that, and the default is used for this and for the run's end.
