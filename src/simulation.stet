@@ -61,21 +61,8 @@ type Simulation {
 }
 
 pub fn run(layout: Layout, timing: Timing, seed: u64, is_traced: Bool = false) -> Run {
-  count = layout.members.size
-  var simulation = Simulation {
-    interval: layout.interval,
-    is_traced,
-    hall: Hall(layout),
-    network: Network(layout.members.map(member => member.rank), timing.lifetime),
-    rng: random.new(seed),
-    routes: List.filled(count, none),
-    reviews: List.filled(count, none),
-  }
-
-  // Devices don't announce in step with one another.
-  for id in 0..count {
-    simulation.schedule(simulation.rng.below(layout.interval), :announce(id))
-  }
+  var simulation = Simulation(layout, timing, seed, is_traced)
+  simulation.start_announcing()
 
   phases = layout.phases()
   var outcomes = List<Outcome>()
@@ -85,6 +72,24 @@ pub fn run(layout: Layout, timing: Timing, seed: u64, is_traced: Bool = false) -
   }
 
   Run { outcomes, traffic: simulation.traffic }
+}
+
+fn Simulation.new(layout: Layout, timing: Timing, seed: u64, is_traced: Bool) -> Simulation {
+  count = layout.members.size
+  Simulation {
+    interval: layout.interval,
+    is_traced,
+    hall: Hall(layout),
+    network: Network(layout.members.map(member => member.rank), timing.lifetime),
+    rng: random.new(seed),
+    routes: List.filled(count, none),
+    reviews: List.filled(count, none),
+  }
+}
+
+// Devices don't announce in step with one another.
+fn Simulation.start_announcing(edit self) {
+  for id in 0..@routes.size { @schedule(@rng.below(@interval), :announce(id)) }
 }
 
 fn Simulation.run_phase(

@@ -13,8 +13,10 @@ const ring = """
   link right far
   """
 
+fn layout_of(text: Str) -> Layout { layout_file.parse(text.replace("; ", "\n")) }
+
 fn run_text(text: Str, seed: u64 = 1) -> Run {
-  layout = layout_file.parse(text.replace("; ", "\n"))
+  layout = layout_of(text)
   run(layout, Timing.of(layout), seed, is_traced: true)
 }
 
@@ -49,6 +51,20 @@ test "a dead clock's stragglers never bring it back" {
   )
 }
 
+test "a dead clock's stragglers do arrive, long after it has expired, and change nothing" {
+  layout = layout_of("{ring}; lifetime 3s; repeat 50%; late 30% 20s; at 10s crash desk")
+  var simulation = Simulation(layout, Timing.of(layout), 1, is_traced: true)
+  simulation.start_announcing()
+  phases = layout.phases()
+  _ = simulation.run_phase(phases[0].events, 10_000, 6000)
+  expect simulation.run_phase(phases[1].events, 13_000, 6000).references() == [none, 3, 3, 3]
+
+  stragglers = simulation.arrivals_from(0)
+  expect stragglers.size > 20 and stragglers.any(at => at > 25_000)
+  expect simulation.run_phase([], 40_000, 6000).switches.is_empty()
+  expect simulation.arrivals_from(0).is_empty()
+}
+
 test "a phase that's cut short is a failure only at the end of the run" {
   interrupted = run_ring("at 5s crash desk; at 5001ms restart desk")
   expect interrupted.outcomes[1].verdict == :unfinished and interrupted.is_success()
@@ -81,4 +97,105 @@ test "a seed repeats its run, and another seed gives another" {
 test "a device that never hears a live announcement is unstable, though it never switches" {
   outcome = run_ring("lifetime 1ms").outcomes[0]
   expect outcome.references() == [0, 1, 2, 3] and outcome.verdict == :unstable
+}
+
+const pair = "device desk id 1 rank 1; device amp id 2 rank 2; link desk amp"
+
+fn Simulation.apply_lines(edit self, lines: Str) {
+  for event in layout_of("{pair}; {lines}").events { @apply(event.change) }
+}
+
+// The desk and the amp, which send nothing unless a test has them do so.
+fn quiet_pair(lines: Str, seed: u64 = 1) -> Simulation {
+  layout = layout_of(pair)
+  var simulation = Simulation(layout, Timing.of(layout), seed, is_traced: true)
+  simulation.apply_lines(lines)
+  simulation
+}
+
+// When each of a device's messages that are on their way is due.
+fn Simulation.arrivals_from(self, sender: Id) -> List<Millis> {
+  @tasks.unordered()
+    .filter(task => task.action is :arrive(_, from, _) and from == sender)
+    .map(task => task.at)
+}
+
+// When the amp got the newest message that it has had from the desk, on the amp's own timer.
+fn Simulation.heard_at(self) -> Millis? { @network.stations[1].device.sightings.get(0)?.received }
+
+// The desk announces once, at 0ms, and that takes 30ms. Changes come at 0ms, 10ms and 20ms.
+fn fate(at_first: Str, soon: Str, later: Str) -> Text {
+  var simulation = quiet_pair("delay 30ms 30ms; {at_first}")
+  simulation.announce(0)
+  simulation.run_until(10)
+  simulation.apply_lines(soon)
+  simulation.run_until(20)
+  simulation.apply_lines(later)
+  simulation.run_until(90)
+  heard = if simulation.heard_at() is some(time) { "heard at {time}" } else { "not heard" }
+  "{simulation.traffic.sent} sent, {simulation.traffic.lost} lost, {heard}"
+}
+
+test fate {
+  "", "", ""                          => "1 sent, 0 lost, heard at 30"
+  "cut desk amp", "mend desk amp", "" => "1 sent, 1 lost, not heard"
+  "split desk", "heal", ""            => "1 sent, 1 lost, not heard"
+  "", "cut desk amp", ""              => "1 sent, 1 lost, not heard"
+  "", "split amp", ""                 => "1 sent, 1 lost, not heard"
+  "", "cut desk amp", "mend desk amp" => "1 sent, 0 lost, heard at 30"
+  "", "split amp", "heal"             => "1 sent, 0 lost, heard at 30"
+  "", "crash desk", ""                => "1 sent, 0 lost, heard at 30"
+  "", "restart desk", ""              => "1 sent, 0 lost, heard at 30"
+  "crash desk", "restart desk", ""    => "0 sent, 0 lost, not heard"
+  "", "crash amp", ""                 => "1 sent, 1 lost, not heard"
+  "crash amp", "", "restart amp"      => "1 sent, 0 lost, heard at 10"
+  "loss 100%", "loss 0%", ""          => "1 sent, 1 lost, not heard"
+  "", "loss 100%", "delay 1ms 1ms"    => "1 sent, 0 lost, heard at 30"
+  "repeat 100%", "cut desk amp", ""   => "1 sent, 2 lost, not heard"
+  "repeat 100%; loss 100%", "", ""    => "1 sent, 1 lost, not heard"
+}
+
+// Every time that a message took to be heard, in 300 tries.
+fn delays(lines: Str) -> List<Millis> {
+  var seen = Set<Millis>()
+  for seed in 0..300 {
+    var simulation = quiet_pair(lines, u64(seed))
+    simulation.transmit(0, 1)
+    simulation.run_until(1000)
+    seen.add(simulation.heard_at() else panic("nothing is lost"))
+  }
+
+  seen.keys().sorted()
+}
+
+test delays {
+  ""                               => [1, 2, 3, 4, 5]
+  "delay 0ms 0ms"                  => [0]
+  "delay 10ms 12ms"                => [10, 11, 12]
+  "delay 10ms 12ms; late 0% 4ms"   => [10, 11, 12]
+  "delay 10ms 10ms; late 100% 4ms" => [10, 11, 12, 13, 14]
+  "delay 10ms 12ms; late 50% 4ms"  => [10, 11, 12, 13, 14, 15, 16]
+}
+
+test "the messages that are counted as late are the ones that are held up" {
+  var simulation = quiet_pair("delay 1ms 1ms; late 25% 100h")
+  for _ in 0..1000 { simulation.transmit(0, 1) }
+  expect simulation.arrivals_from(0).count(at => at > 1) == simulation.traffic.late
+  expect 200 < simulation.traffic.late < 300
+}
+
+test "a repeated message travels twice, and the earlier copy is the one that's heard" (seed: u64) {
+  var simulation = quiet_pair("repeat 100%; delay 0ms 1000h", seed)
+  simulation.transmit(0, 1)
+  arrivals = simulation.arrivals_from(0)
+  expect arrivals.size == 2 and arrivals[0] != arrivals[1]
+  simulation.run_until(arrivals.sum() + 1)
+  expect simulation.heard_at() == arrivals.min()
+}
+
+test "a dead clock takes control through a message that outlived it, until that expires" {
+  outcome = run_text("{pair}; delay 1s 1s; lifetime 5s; at 1500ms crash desk").outcomes[1]
+  expect outcome.switches.map(switch => (switch.device, switch.route?.clock.id))
+    == [(0, none), (1, 0), (1, 1)]
+  expect 2000 <= outcome.switches[1].at < 2200 and outcome.switches[2].at < 6500
 }
