@@ -19,6 +19,10 @@ pub data Message {
   announcements: List<Announcement>,
 }
 
+pub spec fn is_later(a: Reading, b: Reading) -> Bool {
+  a.boot > b.boot or (a.boot == b.boot and a.time > b.time)
+}
+
 // A neighbor's timer had reached `sent` by the time that this device's timer read `received`.
 pub data Sighting { sent: Reading, received: Millis }
 
@@ -77,6 +81,22 @@ pub spec fn is_made_from(offer: Offer, announcement: Announcement, via: Id) -> B
     and offer.expires == announcement.expires
 }
 
+// Whether `message` announces `clock`, from `links` away, until its sender's timer reads `until`.
+// `seen` is the sender's sighting of the recipient's timer.
+pub spec fn announces(
+  message: Message,
+  clock: Clock,
+  links: Int,
+  until: Int,
+  seen: Sighting,
+) -> Bool {
+  any made in message.announcements {
+    made.clock == clock
+      and made.links == links
+      and made.expires - seen.sent.time == until - seen.received
+  }
+}
+
 // Announces the device's own clock, and relays every offer that it holds.
 pub fn Device.message_for(self, neighbor: Id, now: Millis) -> Message {
   claim result.from == @clock.id and result.sent == Reading { boot: @boot, time: now }
@@ -84,6 +104,15 @@ pub fn Device.message_for(self, neighbor: Id, now: Millis) -> Message {
   claim every made in result.announcements {
     @sightings.get(neighbor) is some(seen)
       and @can_offer(made.clock, made.links, made.expires - seen.sent.time + seen.received, now)
+  }
+
+  // A neighbor that has been heard from is told of all of them, with all the life that they have
+  // left.
+  claim if @sightings.get(neighbor) is some(seen) {
+    announces(result, @clock, 0, now + @lifetime, seen) and every offer in @offers {
+      offer.expires <= now
+        or announces(result, offer.route.clock, offer.route.links, offer.expires, seen)
+    }
   }
 
   sent = Reading { boot: @boot, time: now }
@@ -108,6 +137,13 @@ pub fn Device.receive(edit self, message: Message, now: Millis) {
       or (id == message.from
         and @sightings.get(id) == Sighting { sent: message.sent, received: now })
   }
+
+  // The sender has now been heard from, and the newest reading of its timer is the one that's kept.
+  claim @sightings.get(message.from) is some(seen)
+    and not is_later(message.sent, seen.sent)
+    and if (old @sightings).get(message.from) is some(earlier) {
+      is_later(message.sent, earlier.sent) or seen == earlier
+    }
 
   // Nothing is made up.
   spec is_accepted = message.for_boot == old @boot and (old @boot == 0 or now >= old @lifetime)

@@ -75,3 +75,17 @@ test "a restarted device follows nobody for one lifetime" {
   tell(edit sender, edit restarted, 1000)
   expect restarted.choice(1000).clock == desk
 }
+
+test "a message has the sender's clock and its live offers, once the recipient has been heard" {
+  var first = Device(desk, lifetime), second = Device(rack, lifetime), third = Device(amp, lifetime)
+  tell(edit first, edit second, 10)
+  expect second.message_for(amp.id, 20).announcements.is_empty()
+
+  second.receive(third.message_for(rack.id, 5020), 20)
+  expect second.message_for(amp.id, 1009).announcements == [
+    Announcement { clock: desk, links: 1, expires: 6010 },
+    Announcement { clock: rack, links: 0, expires: 7009 },
+  ]
+  expect second.message_for(amp.id, 1010).announcements
+    == [Announcement { clock: rack, links: 0, expires: 7010 }]
+}
