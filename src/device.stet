@@ -4,7 +4,9 @@
 // sender writes each deadline in terms of the *recipient's* timer, working from the newest reading
 // of that timer that it has seen. That reading can only be behind, so the deadline can only come
 // out early, and the recipient can judge it however late the message is.
-import ./offers { Clock, Id, Millis, Offer, Route, covers, is_as_good, is_better, shortlist }
+import ./offers {
+  Clock, Id, Millis, Offer, Route, covers, is_as_good, is_better, is_preferred, shortlist,
+}
 
 // A timer starts from zero at each boot, so a time means nothing without the boot that it's from.
 pub data Reading { boot: Size, time: Millis }
@@ -37,7 +39,7 @@ pub type Device {
     offer.route.links > 0 and is_better(offer.route, own_route(@clock))
   }
   claim every i in 0..@offers.size, j in i..@offers.size {
-    not is_better(@offers[j].route, @offers[i].route)
+    not is_preferred(@offers[j].route, @offers[i].route)
   }
 
 pub fn Device.new(clock: Clock, lifetime: Millis, boot: Size = 0) -> Device {
@@ -50,7 +52,7 @@ pub fn own_route(clock: Clock) -> Route { Route { clock, links: 0, via: clock.id
 pub fn Device.followed(self, now: Millis) -> Offer? {
   claim if result is some(offer) { @offers.has(offer) and offer.expires > now }
   claim every other in @offers {
-    other.expires <= now or (result is some(offer) and not is_better(other.route, offer.route))
+    other.expires <= now or (result is some(offer) and not is_preferred(other.route, offer.route))
   }
 
   @offers.first_where(offer => offer.expires > now)
@@ -60,8 +62,10 @@ pub fn Device.followed(self, now: Millis) -> Offer? {
 pub fn Device.choice(self, now: Millis) -> Route {
   claim result == own_route(@clock)
     or any offer in @offers { offer.route == result and offer.expires > now }
-  claim not is_better(own_route(@clock), result)
-  claim every offer in @offers { offer.expires <= now or not is_better(offer.route, result) }
+  claim not is_preferred(own_route(@clock), result)
+  claim every offer in @offers {
+    offer.expires <= now or not is_preferred(offer.route, result)
+  }
 
   @followed(now)?.route else own_route(@clock)
 }
@@ -161,7 +165,11 @@ pub fn Device.receive(edit self, message: Message, now: Millis) {
   claim every heard in message.announcements {
     if is_accepted and heard.expires > now {
       is_as_good(own_route(@clock), heard.clock, heard.links + 1) or any kept in @offers {
-        is_as_good(kept.route, heard.clock, heard.links + 1) and kept.expires >= heard.expires
+        is_as_good(kept.route, heard.clock, heard.links + 1)
+          and kept.expires >= heard.expires
+          and if kept.route.clock == heard.clock and kept.route.links == heard.links + 1 {
+            kept.route.via <= message.from
+          }
       }
     }
   }

@@ -89,3 +89,16 @@ test "a message has the sender's clock and its live offers, once the recipient h
   expect second.message_for(amp.id, 1010).announcements
     == [Announcement { clock: rack, links: 0, expires: 7010 }]
 }
+
+test "between paths of one length the lower neighbor wins, whichever is heard first or is fresher" {
+  var source = Device(desk, lifetime), chooser = Device(Clock { rank: 9, id: 9 }, lifetime)
+  var relays = [Device(rack, lifetime), Device(amp, lifetime)]
+  fresher = each(0, 1)
+  tell(edit source, edit relays[1 - fresher], 10)
+  tell(edit source, edit relays[fresher], 20)
+  first = each(0, 1)
+  tell(edit relays[first], edit chooser, 30)
+  tell(edit relays[1 - first], edit chooser, 40)
+  expect chooser.choice(40) == Route { clock: desk, links: 2, via: rack.id }
+  expect chooser.choice(1010).via == if fresher == 0 { rack.id } else { amp.id }
+}

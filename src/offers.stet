@@ -23,6 +23,11 @@ pub spec fn is_better(a: Route, b: Route) -> Bool {
   a.links < b.links
 }
 
+// The order that a device chooses by. Between two paths of one length, the lower neighbor wins.
+pub spec fn is_preferred(a: Route, b: Route) -> Bool {
+  is_better(a, b) or (a.clock == b.clock and a.links == b.links and a.via < b.via)
+}
+
 // Whether `route` is at least as good as following `clock` from `links` away.
 pub spec fn is_as_good(route: Route, clock: Clock, links: Int) -> Bool {
   if route.clock.rank != clock.rank { return route.clock.rank < clock.rank }
@@ -30,9 +35,9 @@ pub spec fn is_as_good(route: Route, clock: Clock, links: Int) -> Bool {
   route.links <= links
 }
 
-// Whether `offer` is at least as good as `route`, and lasts at least until `until`.
+// Whether `offer` would be chosen as soon as `route`, and lasts at least until `until`.
 pub spec fn covers(offer: Offer, route: Route, until: Int) -> Bool {
-  not is_better(route, offer.route) and offer.expires >= until
+  not is_preferred(route, offer.route) and offer.expires >= until
 }
 
 // The lower key is preferred. Ending with the neighbor keeps a device from wavering between two
@@ -44,7 +49,7 @@ pub fn Route.key(self) -> (Int, Id, Size, Id) { (@clock.rank, @clock.id, @links,
 pub fn shortlist(take offers: List<Offer>, now: Millis) -> List<Offer> {
   claim every kept in result { (old offers).has(kept) and kept.expires > now }
   claim every i in 0..result.size, j in i..result.size {
-    not is_better(result[j].route, result[i].route)
+    not is_preferred(result[j].route, result[i].route)
   }
 
   claim every offer in old offers {
