@@ -1,6 +1,8 @@
 // The true state of the wiring and the power, which no device can see, and the routes it calls for.
 //
 // Runs are judged against those routes, so this shares no logic with the devices' own rules.
+part segments
+
 import ./layout { Chance, Change, Delay, Lateness, Layout, Link }
 import ./offers { Clock, Id, Route }
 
