@@ -21,6 +21,13 @@ pub data Station {
   news: News,
 }
 
+// What a station follows at the true time `time`, if nothing happens to it before then.
+pub spec fn Station.choice_at(self, time: Int) -> Route? {
+  if not @is_up { return none }
+  @device.offers.first_where(offer => @started + offer.expires > time)?.route
+    else own_route(@device.clock)
+}
+
 data Packet { to: Id, message: Message, news: News }
 
 pub type Network {
@@ -29,7 +36,12 @@ pub type Network {
   pub readonly stations: List<Station>,
   in_flight: Map<Ticket, Packet>,
   next_ticket: Ticket,
+
+  // For each millisecond that has gone by, what each device was following as it ended.
+  pub readonly past: ProofOnly<List<List<Route?>>>,
 }
+  claim @past.size == @now
+  claim every station in @stations { 0 <= station.started <= @now }
   claim every id, station in @stations {
     station.device.clock.id == id
       and station.device.lifetime == @lifetime
@@ -131,7 +143,7 @@ pub fn Network.new(ranks: [Int], lifetime: Millis) -> Network {
     news: no_news,
   })
 
-  Network { lifetime, now: 0, stations, in_flight: Map(), next_ticket: 0 }
+  Network { lifetime, now: 0, stations, in_flight: Map(), next_ticket: 0, past: proof_only([]) }
 }
 
 // What a device follows now, or none if it's down.
@@ -139,6 +151,7 @@ pub fn Network.choice(self, id: Id) -> Route? {
   require id < @stations.size
 
   claim (result is not none) == @stations[id].is_up
+  claim result == @stations[id].choice_at(@now)
 
   // Another device's clock is in control only for a lifetime after the newest of its messages that
   // got through, by whatever path and however late.
@@ -158,6 +171,12 @@ pub fn Network.choice(self, id: Id) -> Route? {
 pub fn Network.choice_expires(self, id: Id) -> Millis? {
   require id < @stations.size
 
+  claim every time: Millis {
+    if time >= @now and (result is none or (result is some(lapse) and time < lapse)) {
+      @stations[id].choice_at(time) == @stations[id].choice_at(@now)
+    }
+  }
+
   station = @stations[id]
   offer = try station.device.followed(@now - station.started)
   station.started + offer.expires
@@ -166,7 +185,16 @@ pub fn Network.choice_expires(self, id: Id) -> Millis? {
 pub fn Network.advance_to(edit self, time: Millis) {
   require time >= @now
 
+  claim identical(self, Network { ..old self, now: time, past: @past })
+  claim (old @past).is_prefix_of(@past)
+  claim every moment in old @now..time { @past[moment] == choices_at(@stations, moment) }
+
+  @past = proof_only(@past + range_list(@now, time).map(moment => choices_at(@stations, moment)))
   @now = time
+}
+
+pub spec fn choices_at(stations: [Station], time: Int) -> [Route?] {
+  stations.map(station => station.choice_at(time))
 }
 
 // Puts a message on its way. Sending twice at one moment makes two copies of the same message.
