@@ -209,12 +209,17 @@ pub fn Network.send(edit self, from: Id, to: Id) -> Ticket {
   ticket
 }
 
-pub fn Network.deliver(edit self, ticket: Ticket) {
+// Returns the message's recipient, which is the only device that this can change.
+pub fn Network.deliver(edit self, ticket: Ticket) -> ignorable Id {
+  claim @now == old @now and identical(@past, old @past) and @stations.size == old @stations.size
+  claim every id, station in @stations { id == result or identical(station, (old @stations)[id]) }
+
   packet = @in_flight.swap_remove(ticket) else panic("a ticket is used only once")
   edit station = @stations[packet.to]
-  if not station.is_up { return }
+  if not station.is_up { return packet.to }
   station.device.receive(packet.message, @now - station.started)
   station.news = proof_only(newest(station.news, packet.news))
+  packet.to
 }
 
 spec fn newest(a: [Int], b: [Int]) -> [Int] {

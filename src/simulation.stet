@@ -3,7 +3,7 @@
 import random
 import ./hall { Hall }
 import ./layout { Change, Event, Layout }
-import ./network { Network, Ticket }
+import ./network { Network, Ticket, choices_at }
 import ./offers { Id, Millis, Route }
 import ./timing { Timing }
 
@@ -59,6 +59,35 @@ type Simulation {
   switches: List<Switch> = [],
   last_switch: Millis = 0,
 }
+  claim @routes.size == @network.stations.size and @reviews.size == @routes.size
+  claim is_heap(@tasks.items(), is_sooner)
+  claim every id, review in @reviews {
+    if review is some(due) and due > @network.now {
+      any task in @tasks.items() { task.action == :review(id) and task.at == due }
+    }
+  }
+
+  // No switch goes unseen: `routes` is what the devices have really followed, ever since the last.
+  claim 0 <= @last_switch <= @network.now
+  claim every time in @last_switch..@network.now { @network.past[time] == @routes }
+
+// Whether device `id` is to be reviewed at `time` or before.
+spec fn has_review(tasks: [Task], id: Id, time: Int) -> Bool {
+  any task in tasks { task.action == :review(id) and task.at <= time }
+}
+
+// Whether a device's noted route will stay its real one until it's next reviewed.
+spec fn Simulation.is_watching(self, id: Id) -> Bool {
+  id < @routes.size and every time: Millis {
+    time < @network.now
+      or @network.stations[id].choice_at(time) == @routes[id]
+      or has_review(@tasks.items(), id, time)
+  }
+}
+
+spec fn Simulation.is_watching_all(self) -> Bool {
+  every id in 0..@routes.size { @is_watching(id) }
+}
 
 pub fn run(layout: Layout, timing: Timing, seed: u64, is_traced: Bool = false) -> Run {
   var simulation = Simulation(layout, timing, seed, is_traced)
@@ -98,10 +127,34 @@ fn Simulation.run_phase(
   end: Millis,
   time_to_settle: Millis,
 ) -> Outcome {
+  claim result.start == old @network.now and result.end == end and end == @network.now
+  claim @hall.is_right(result.right_routes)
+
+  // The routes that are reported are the devices' real ones, in the phase's last millisecond.
+  claim result.routes
+    == if end > result.start { @network.past[end - 1] } else { choices_at(@network.stations, end) }
+
+  // A phase is only called settled if every device was right, from the time given until its end.
+  claim if result.verdict is :settled(after) {
+    0 <= after <= time_to_settle
+      and (after == 0 or result.start + after < end)
+      and result.routes == result.right_routes
+      and every time in result.start + after..end { @network.past[time] == result.right_routes }
+  }
+
   start = @network.now
   @last_switch = start
   for event in events { @apply(event.change) }
-  for id in 0..@routes.size { @observe(id) }
+  for id in 0..@routes.size {
+    invariant @network.now == start and @last_switch == start
+    invariant every seen in 0..id {
+      @is_watching(seen) and @routes[seen] == @network.stations[seen].choice_at(start)
+    }
+
+    @observe(id)
+  }
+
+  prove @routes == choices_at(@network.stations, start)
   @run_until(end)
 
   right_routes = @hall.right_routes()
@@ -136,7 +189,21 @@ fn Simulation.apply(edit self, change: Change) {
 
 // Tasks that are due at `end` itself are left for the next phase.
 fn Simulation.run_until(edit self, end: Millis) {
+  proved require @is_watching_all()
+  claim @network.now == end and identical(@hall, old @hall)
+  claim @last_switch == old @last_switch or old @network.now <= @last_switch < end
+  claim if end == old @network.now {
+    @routes == old @routes and identical(@network.stations, old @network.stations)
+  }
+
   while @tasks.peek() is some(next) and next.at < end {
+    invariant @is_watching_all()
+    invariant @last_switch == old @last_switch or old @network.now <= @last_switch < end
+    invariant @network.now >= old @network.now
+    invariant if end == old @network.now {
+      @routes == old @routes and identical(@network.stations, old @network.stations)
+    }
+
     task = @tasks.pop(is_sooner) else panic("a task was just seen")
     @network.advance_to(task.at)
     match task.action {
@@ -146,21 +213,44 @@ fn Simulation.run_until(edit self, end: Millis) {
     }
   }
 
+  proof heap_root_is_minimum(@tasks.items(), is_sooner)
   @network.advance_to(end)
 }
 
 fn Simulation.schedule(edit self, at: Millis, action: Action) {
+  claim identical(self, Simulation { ..old self, tasks: @tasks, next_serial: @next_serial })
+  claim every task in (old @tasks).items() { @tasks.items().has(task) }
+  claim @tasks.items().has(Task { at, serial: old @next_serial, action })
+
   @tasks.push(Task { at, serial: @next_serial, action }, is_sooner)
   @next_serial += 1
 }
 
+// Whether all that has happened since `before` is that messages were sent and tasks were added.
+spec fn Simulation.has_only_sent(self, before: Simulation) -> Bool {
+  identical(@hall, before.hall)
+    and identical(@network.stations, before.network.stations)
+    and @network.now == before.network.now
+    and @routes == before.routes
+    and @last_switch == before.last_switch
+    and every task in before.tasks.items() { @tasks.items().has(task) }
+}
+
 fn Simulation.announce(edit self, id: Id) {
+  claim @has_only_sent(old self)
+
   @schedule(@network.now + @interval, :announce(id))
   if not @network.stations[id].is_up { return }
-  for neighbor in copy @hall.neighbors[id] { @transmit(id, neighbor) }
+  for neighbor in copy @hall.neighbors[id] {
+    invariant @has_only_sent(old self)
+
+    @transmit(id, neighbor)
+  }
 }
 
 fn Simulation.transmit(edit self, from: Id, to: Id) {
+  claim @has_only_sent(old self)
+
   @traffic.sent += 1
   if @hall.is_cut(from, to) or @rng.chance(@hall.conditions.loss) {
     @traffic.lost += 1
@@ -176,6 +266,8 @@ fn Simulation.transmit(edit self, from: Id, to: Id) {
 
 // Each copy of a message draws its own delay, so messages overtake one another.
 fn Simulation.launch(edit self, from: Id, to: Id) {
+  claim @has_only_sent(old self)
+
   conditions = @hall.conditions
   var delay = @rng.between(conditions.delay.least, conditions.delay.most)
   if @rng.chance(conditions.late.chance) {
@@ -188,18 +280,27 @@ fn Simulation.launch(edit self, from: Id, to: Id) {
 
 // A message outlives its sender, and can even outlast a split.
 fn Simulation.arrive(edit self, ticket: Ticket, from: Id, to: Id) {
+  claim if (old self).is_watching_all() { @is_watching_all() }
+
   if @hall.is_cut(from, to) or not @network.stations[to].is_up {
     @traffic.lost += 1
     @network.lose(ticket)
   } else {
-    @network.deliver(ticket)
-    @observe(to)
+    recipient = @network.deliver(ticket)
+    @observe(recipient)
   }
 }
 
-// Notes a device's choice, and arranges to look again when that choice expires. Only a message, an
-// event or an expiry can change a choice, so no switch goes unseen.
+// Notes a device's choice, and arranges to look again when that choice expires.
 fn Simulation.observe(edit self, id: Id) {
+  claim identical(@network, old @network) and identical(@hall, old @hall)
+  claim @last_switch == old @last_switch or @last_switch == @network.now
+  claim @routes == (old @routes).with_item_at(id, @network.stations[id].choice_at(@network.now))
+  claim @is_watching(id)
+  claim every other in 0..@routes.size {
+    if (old self).is_watching(other) { @is_watching(other) }
+  }
+
   now = @network.now
   route = @network.choice(id)
   if route != @routes[id] {
@@ -210,6 +311,6 @@ fn Simulation.observe(edit self, id: Id) {
 
   expires = @network.choice_expires(id) else return
   if @reviews[id] is some(due) and now < due <= expires { return }
-  @reviews[id] = expires
   @schedule(expires, :review(id))
+  @reviews[id] = expires
 }
