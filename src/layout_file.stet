@@ -35,7 +35,7 @@ fn Line.misused(self, keyword: Str) -> Invalid {
 }
 
 // Lines may come in any order, so this reads devices first, then links, and then the rest.
-pub fn parse(text: Str) -> Layout {
+pub fn parse(text: Str) -> Layout uses nothing {
   lines = split_lines(text)
   members = read_members(lines.filter(line => line.words[0] == "device"))
   var ids = Map<Text, Id>()

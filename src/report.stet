@@ -6,7 +6,7 @@ import ./offers { Id, Millis, Route }
 import ./simulation { Outcome, Run }
 import ./timing { Timing }
 
-pub fn describe(layout: Layout, timing: Timing, seed: u64, run: Run) -> Text {
+pub fn describe(layout: Layout, timing: Timing, seed: u64, run: Run) -> Text uses nothing {
   var text = introduction(layout, timing, seed)
   for outcome in run.outcomes { text.add("\n{describe_phase(outcome, layout.members)}") }
 

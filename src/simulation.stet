@@ -31,6 +31,12 @@ pub data Run { outcomes: List<Outcome>, traffic: Traffic }
 
 // A phase that's cut short by later events is no failure, but the run has to end settled.
 pub fn Run.is_success(self) -> Bool {
+  claim if result {
+    @outcomes.last() is some(last) and last.verdict is :settled(_)
+  }
+
+  claim every outcome in @outcomes { not result or outcome.verdict != :unstable }
+
   @outcomes.all(outcome => outcome.verdict is not :unstable)
     and @outcomes.last()?.verdict is some(:settled(_))
 }
@@ -60,6 +66,14 @@ type Simulation {
   last_switch: Millis = 0,
 }
   claim @routes.size == @network.stations.size and @reviews.size == @routes.size
+
+  // The hall that a run is judged by has the same devices as the network, with the same ones
+  // running.
+  claim @hall.ranks.size == @routes.size
+  claim every id, station in @network.stations {
+    station.device.clock.rank == @hall.ranks[id] and station.is_up == @hall.is_up[id]
+  }
+
   claim is_heap(@tasks.items(), is_sooner)
   claim every id, review in @reviews {
     if review is some(due) and due > @network.now {
@@ -89,18 +103,38 @@ spec fn Simulation.is_watching_all(self) -> Bool {
   every id in 0..@routes.size { @is_watching(id) }
 }
 
-pub fn run(layout: Layout, timing: Timing, seed: u64, is_traced: Bool = false) -> Run {
+pub fn run(layout: Layout, timing: Timing, seed: u64, is_traced: Bool = false) -> Run uses nothing {
+  // The outcomes are just as `run_phase` returned them, and leave out no part of the run.
+  claim every outcome in result.outcomes {
+    any Simulation.run_phase(_, _, _, _) returned judged { judged == outcome }
+  }
+
+  claim is_unbroken(result.outcomes, timing.end)
+
   var simulation = Simulation(layout, timing, seed, is_traced)
   simulation.start_announcing()
 
   phases = layout.phases()
   var outcomes = List<Outcome>()
   for index, phase in phases {
+    invariant is_unbroken(outcomes, simulation.network.now)
+    invariant index < phases.size or simulation.network.now == timing.end
+    invariant every outcome in outcomes {
+      any Simulation.run_phase(_, _, _, _) returned judged { judged == outcome }
+    }
+
     end = phases.get(index + 1)?.start else timing.end
     outcomes.push(simulation.run_phase(phase.events, end, timing.time_to_settle))
   }
 
   Run { outcomes, traffic: simulation.traffic }
+}
+
+// Whether each phase starts as the one before it ends, from power on until `end`.
+spec fn is_unbroken(outcomes: [Outcome], end: Int) -> Bool {
+  (outcomes.first()?.start else 0) == 0
+    and (outcomes.last()?.end else 0) == end
+    and every i in 1..outcomes.size { outcomes[i].start == outcomes[i - 1].end }
 }
 
 fn Simulation.new(layout: Layout, timing: Timing, seed: u64, is_traced: Bool) -> Simulation {

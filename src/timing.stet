@@ -19,7 +19,7 @@ pub data Timing {
 // The lifetime or the whole run would be longer than any time that can be written.
 pub data TooLong {}
 
-pub fn Timing.of(layout: Layout) -> Timing {
+pub fn Timing.of(layout: Layout) -> Timing uses nothing {
   var hall = Hall(layout), advised_lifetime: Period = 1
   for phase in layout.phases() {
     for event in phase.events { hall.apply(event.change) }
