@@ -27,7 +27,8 @@
 - While a restarted device waits, it announces its own clock and relays nothing. Devices whose only
   path is through it may fall back to another clock meanwhile. There's no wait at first power on.
 - Restarting a running device reboots it. Crashing one that's down, or cutting a cut link, does nothing.
-- Changes at the same time apply in the order that they're written.
+- Changes at the same time apply in the order that they're written, and before any message that's
+  due then.
 - A message is lost if its link is cut when it's sent or when it arrives, or if its recipient is down
   when it arrives. So it can outlive its sender, or outlast a split.
 - Under `loss 100%`, each device counts as a segment of its own.

@@ -60,6 +60,9 @@ fn Model.expect_settled(self, outcome: Outcome) {
     expect route.links == links[id][winner]
     if id != winner {
       expect links[id][route.via] == 1 and links[route.via][winner] == route.links - 1
+      for lower in 0..route.via {
+        expect links[id][lower] != 1 or links[lower][winner] >= route.links
+      }
     }
   }
 }
@@ -147,16 +150,23 @@ test "a random layout settles after a random burst of trouble" (seed: u64) {
     List.filled_by(count, _ => rng.below(3)),
     all_pairs(count).filter(_ => rng.chance(density)),
   )
-  var text = model.layout_text(), at = 0
+  var text = model.layout_text(), at = 0, models = Map<Int, Model>()
   for _ in 0..rng.between(1, 10) {
     for line in weathers[rng.below(weathers.size)].lines() { text.add("at {at}ms {line}\n") }
     text.add("at {at}ms {model.disturb(edit rng)}\n")
+    models[at] = model
     at += rng.below(if rng.chance(0.5) { 100 } else { 4000 })
   }
 
   run = run_text(text, seed)
   expect run.is_success()
   model.expect_settled(run.outcomes[run.outcomes.size - 1])
+
+  // An earlier phase may be cut short, but it's never called settled when it wasn't.
+  expect run.outcomes.map(outcome => outcome.start) == models.keys()
+  for outcome in run.outcomes {
+    if outcome.verdict is :settled(_) { models[outcome.start].expect_settled(outcome) }
+  }
 }
 
 test "a long chain settles, on links that are as slow as they can be" {

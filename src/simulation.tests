@@ -99,6 +99,72 @@ test "a device that never hears a live announcement is unstable, though it never
   expect outcome.references() == [0, 1, 2, 3] and outcome.verdict == :unstable
 }
 
+// Looks at the devices themselves in every millisecond, with no help from reviews.
+test "the trace and the verdict agree with watching every device all the time" (seed: u64) {
+  set_time_limit(120s)
+  layout = layout_of("""
+    {ring}; interval 10ms; lifetime {20 + seed % 200}ms; delay 0ms 15ms; loss 20%; late 20% 300ms
+    at 150ms cut desk left; at 300ms crash desk; at 310ms restart far; at 600ms restart desk; end 900ms
+    """)
+  timing = Timing.of(layout)
+  var simulation = Simulation(layout, timing, seed, is_traced: false)
+  simulation.start_announcing()
+  var traced: List<Route?> = List.filled(4, none)
+  for outcome in run(layout, timing, seed, is_traced: true).outcomes {
+    for now in outcome.start..outcome.end {
+      _ = simulation.run_phase(outcome.events.filter(event => event.at == now), now + 1, 0)
+      chosen: List<Route?> = simulation.network.stations.map(station => {
+        if station.is_up { station.device.choice(now - station.started) } else { none }
+      })
+
+      for switch in outcome.switches {
+        if switch.at == now { traced[switch.device] = switch.route }
+      }
+
+      expect traced == chosen
+      if outcome.verdict is :settled(after) and now >= outcome.start + after {
+        expect chosen == outcome.right_routes
+      }
+    }
+
+    expect outcome.routes == traced
+  }
+}
+
+fn verdict(is_right: Bool, last_switch: Millis, length: Millis) -> Verdict {
+  right: Route? = Route { clock: Clock { rank: 1, id: 0 }, links: 0, via: 0 }
+  judge([if is_right { right } else { none }], [right], last_switch, length, time_to_settle: 100)
+}
+
+test verdict {
+  true, 0, 0     => :settled(0)
+  true, 100, 500 => :settled(100)
+  true, 101, 500 => :unstable
+  false, 50, 100 => :unfinished
+  false, 50, 101 => :unstable
+}
+
+test "devices get two of the advised lifetimes to settle, and no more" {
+  expect run_ring("lifetime 1ms; end 660ms").outcomes[0].verdict == :unfinished
+  expect run_ring("lifetime 1ms; end 661ms").outcomes[0].verdict == :unstable
+}
+
+test "changes at one time apply in the order that they're written" {
+  expect run_ring("at 5s crash desk; at 5s restart desk").outcomes[1].references() == [0, 0, 0, 0]
+  expect run_ring("at 5s restart desk; at 5s crash desk").outcomes[1].references()
+    == [none, 3, 3, 3]
+}
+
+test "a run doesn't depend on the order of the devices and links, or on being traced" (seed: u64) {
+  trouble = "loss 20%; at 9s crash desk; end 12s"
+  var traced = run_ring(trouble, seed)
+  expect run_text("{ring.lines().reversed().join("; ")}; {trouble}", seed) == traced
+
+  layout = layout_of("{ring}; {trouble}")
+  for edit outcome in traced.outcomes { outcome.switches = [] }
+  expect run(layout, Timing.of(layout), seed) == traced
+}
+
 const pair = "device desk id 1 rank 1; device amp id 2 rank 2; link desk amp"
 
 fn Simulation.apply_lines(edit self, lines: Str) {
@@ -137,22 +203,23 @@ fn fate(at_first: Str, soon: Str, later: Str) -> Text {
 }
 
 test fate {
-  "", "", ""                          => "1 sent, 0 lost, heard at 30"
-  "cut desk amp", "mend desk amp", "" => "1 sent, 1 lost, not heard"
-  "split desk", "heal", ""            => "1 sent, 1 lost, not heard"
-  "", "cut desk amp", ""              => "1 sent, 1 lost, not heard"
-  "", "split amp", ""                 => "1 sent, 1 lost, not heard"
-  "", "cut desk amp", "mend desk amp" => "1 sent, 0 lost, heard at 30"
-  "", "split amp", "heal"             => "1 sent, 0 lost, heard at 30"
-  "", "crash desk", ""                => "1 sent, 0 lost, heard at 30"
-  "", "restart desk", ""              => "1 sent, 0 lost, heard at 30"
-  "crash desk", "restart desk", ""    => "0 sent, 0 lost, not heard"
-  "", "crash amp", ""                 => "1 sent, 1 lost, not heard"
-  "crash amp", "", "restart amp"      => "1 sent, 0 lost, heard at 10"
-  "loss 100%", "loss 0%", ""          => "1 sent, 1 lost, not heard"
-  "", "loss 100%", "delay 1ms 1ms"    => "1 sent, 0 lost, heard at 30"
-  "repeat 100%", "cut desk amp", ""   => "1 sent, 2 lost, not heard"
-  "repeat 100%; loss 100%", "", ""    => "1 sent, 1 lost, not heard"
+  "", "", ""                            => "1 sent, 0 lost, heard at 30"
+  "cut desk amp", "mend desk amp", ""   => "1 sent, 1 lost, not heard"
+  "split desk", "heal", ""              => "1 sent, 1 lost, not heard"
+  "", "cut desk amp", ""                => "1 sent, 1 lost, not heard"
+  "", "split amp", ""                   => "1 sent, 1 lost, not heard"
+  "", "cut desk amp", "mend desk amp"   => "1 sent, 0 lost, heard at 30"
+  "", "split amp", "heal"               => "1 sent, 0 lost, heard at 30"
+  "", "crash desk", ""                  => "1 sent, 0 lost, heard at 30"
+  "", "restart desk", ""                => "1 sent, 0 lost, heard at 30"
+  "crash desk", "restart desk", ""      => "0 sent, 0 lost, not heard"
+  "", "crash amp", ""                   => "1 sent, 1 lost, not heard"
+  "crash amp", "", "restart amp"        => "1 sent, 0 lost, heard at 10"
+  "loss 100%", "loss 0%", ""            => "1 sent, 1 lost, not heard"
+  "", "loss 100%", "delay 1ms 1ms"      => "1 sent, 0 lost, heard at 30"
+  "delay 10ms 10ms", "cut desk amp", "" => "1 sent, 1 lost, not heard"
+  "repeat 100%", "cut desk amp", ""     => "1 sent, 2 lost, not heard"
+  "repeat 100%; loss 100%", "", ""      => "1 sent, 1 lost, not heard"
 }
 
 // Every time that a message took to be heard, in 300 tries.
