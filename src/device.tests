@@ -69,7 +69,7 @@ test "a late greeting doesn't replace a newer one" {
 }
 
 test "a restarted device follows nobody for one lifetime" {
-  var sender = Device(desk, lifetime), restarted = Device(amp, lifetime, boot: 1)
+  var sender = Device(desk, lifetime), restarted = Device(amp, lifetime, boot: each(1, 2))
   tell(edit sender, edit restarted, 999)
   expect restarted.choice(999).clock == amp
   tell(edit sender, edit restarted, 1000)

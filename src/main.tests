@@ -78,6 +78,23 @@ test "a lifetime that's too short fails the run, and the report advises a longer
   })
 }
 
+test "a run that was unstable fails, even if it ends settled" with scenarios {
+  with_tool(() => {
+    result = run_command("-", input: "{trio}\nlifetime 60ms\nat 1s split amp")
+    expect result.stdout.count("NOT STABLE") == 1 and result.stdout.count("Settled after") == 1
+    expect result.exit_code == 1 and result.stdout.ends_with("FAILED. The run ended at 1.9s.\n")
+  })
+}
+
+test "a run that ends before it has settled fails" with scenarios {
+  with_tool(() => {
+    result = run_command("-", input: "{trio}\nend 10ms")
+    expect result.stdout.contains("Still settling at 10ms.")
+      and not result.stdout.contains("Settled")
+    expect result.exit_code == 1 and result.stdout.ends_with("FAILED. The run ended at 10ms.\n")
+  })
+}
+
 test "the sample hall settles in every phase, and its report depends only on the seed"
     with scenarios {
   with_tool(() => {

@@ -44,6 +44,13 @@ test "a choice lapses at the time that was predicted, on a timer that started la
   expect network.reference(1) == 1
 }
 
+test "a message isn't kept once it has been delivered or lost" {
+  var network = Network([1, 2], lifetime)
+  network.lose(network.send(0, 1))
+  network.deliver(network.send(1, 0))
+  expect network.in_flight.is_empty()
+}
+
 const device_count = 5
 
 // For each clock, the true time of its newest announcement that could have reached some place.

@@ -1,0 +1,58 @@
+import ./layout_file
+import ./offers { Clock }
+import ./simulation { Switch, Traffic }
+
+// Two segments. Neither the order of the ids nor of the names is the order of the table.
+const layout_text = """
+  device far id 1 rank 9
+  device near id 2 rank 9
+  device amp id 3 rank 2
+  device desk id 4 rank 1
+  device dead id 0 rank 0
+  link desk near
+  link near far
+  """
+
+test "a phase shows what was chosen, segment by segment, and marks whatever is wrong" {
+  (desk, amp) = (Clock { rank: 1, id: 4 }, Clock { rank: 2, id: 3 })
+  right_routes: List<Route?> = [
+    none,
+    Route { clock: desk, links: 2, via: 2 },
+    Route { clock: desk, links: 1, via: 4 },
+    Route { clock: amp, links: 0, via: 3 },
+    Route { clock: desk, links: 0, via: 4 },
+  ]
+  var routes = right_routes
+  routes[1] = Route { clock: Clock { rank: 0, id: 0 }, links: 3, via: 2 }
+  outcome = Outcome {
+    start: 0,
+    end: 2000,
+    events: [],
+    switches: [Switch { at: 1500, device: 1, route: routes[1] }],
+    routes,
+    right_routes,
+    verdict: :unstable,
+  }
+
+  layout = layout_file.parse(layout_text)
+  traffic = Traffic { sent: 4000, lost: 300, repeated: 20, late: 1 }
+  timing = Timing { lifetime: 500, advised_lifetime: 500, time_to_settle: 1000, end: 2000 }
+  expect describe(layout, timing, 7, Run { outcomes: [outcome], traffic }) == """
+    5 devices and 2 links, with seed 7.
+    Devices announce every 100ms, and an announcement lasts 500ms.
+
+    At 0s: power on
+      1.5s: far follows dead via near, 3 links away
+      NOT STABLE: devices were wrong after they'd had time to settle. At 2s:
+      device  reference  via   links
+      desk    desk       -         0
+      near    desk       desk      1
+      far     dead       near      3  (expected: follows desk via near, 2 links away)
+      amp     amp        -         0
+      dead    (down)     -         -
+
+    Messages: 4,000 sent, 300 lost, 20 repeated, 1 late.
+    FAILED. The run ended at 2s.
+
+    """
+}
