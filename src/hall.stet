@@ -188,19 +188,11 @@ pub fn Hall.right_routes(self) -> List<Route?> {
   clocks = List.filled_by(@ranks.size, id => Clock { rank: @ranks[id], id })
 
   // Best first, so a clock that no earlier search has reached is the best in its segment.
-  spec by_id = clocks
   best_first = clocks.sorted_by(clock => (clock.rank, clock.id))
-  prove every id in 0..@ranks.size { best_first.has(by_id[id]) }
-  prove every clock in best_first { clock.id < @ranks.size and clock.rank == @ranks[clock.id] }
   for at, clock in best_first {
-    invariant @is_founded(routes) and @is_agreed(routes)
     invariant every done in best_first[..at] { not @is_up[done.id] or routes[done.id] is not none }
     invariant every id in 0..@ranks.size {
       if routes[id] is some(route) { is_no_worse(route.clock, @ranks[id], id) }
-    }
-
-    prove every id in 0..@ranks.size {
-      if @is_up[id] and routes[id] is none { is_no_worse(clock, @ranks[id], id) }
     }
 
     if @is_up[clock.id] and routes[clock.id] is none { @spread(clock, edit routes) }

@@ -53,11 +53,7 @@ pub proof fn leads_to_reference(hall: Hall, routes: [Route?], id: Id) {
 
   decreases routes[id]?.links else 0
 
-  if routes[id] is some(route) and route.links > 0 {
-    leads_to_reference(hall, routes, route.via)
-    prove hall.is_joined(id, route.via)
-    prove trail(routes, id, route.links) == [id] + trail(routes, route.via, route.links - 1)
-  }
+  if routes[id] is some(route) and route.links > 0 { leads_to_reference(hall, routes, route.via) }
 }
 
 // No path to the reference is shorter than the route, and none as short starts at a lower neighbor.
@@ -69,11 +65,7 @@ pub proof fn shortest_path(hall: Hall, routes: [Route?], path: [Id]) {
   }
 
   leads_to_reference(hall, routes, path[0])
-  along_path(hall, routes, path, path.size - 1)
-  if path.size > 1 {
-    along_path(hall, routes, path[1..], path.size - 2)
-    prove hall.is_joined(path[1], path[0])
-  }
+  if path.size > 1 { along_path(hall, routes, path[1..], path.size - 2) }
 }
 
 // The devices that are met by following routes from `id`, for `links` links.

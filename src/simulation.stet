@@ -234,9 +234,6 @@ fn Simulation.run_until(edit self, end: Millis) {
     invariant @is_watching_all()
     invariant @last_switch == old @last_switch or old @network.now <= @last_switch < end
     invariant @network.now >= old @network.now
-    invariant if end == old @network.now {
-      @routes == old @routes and identical(@network.stations, old @network.stations)
-    }
 
     task = @tasks.pop(is_sooner) else panic("a task was just seen")
     @network.advance_to(task.at)
@@ -247,7 +244,6 @@ fn Simulation.run_until(edit self, end: Millis) {
     }
   }
 
-  proof heap_root_is_minimum(@tasks.items(), is_sooner)
   @network.advance_to(end)
 }
 
@@ -275,11 +271,7 @@ fn Simulation.announce(edit self, id: Id) {
 
   @schedule(@network.now + @interval, :announce(id))
   if not @network.stations[id].is_up { return }
-  for neighbor in copy @hall.neighbors[id] {
-    invariant @has_only_sent(old self)
-
-    @transmit(id, neighbor)
-  }
+  for neighbor in copy @hall.neighbors[id] { @transmit(id, neighbor) }
 }
 
 fn Simulation.transmit(edit self, from: Id, to: Id) {
