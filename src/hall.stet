@@ -19,7 +19,7 @@ pub type Hall {
   pub readonly neighbors: List<List<Id>>,
   pub readonly conditions: Conditions,
   pub readonly is_up: List<Bool>,
-  cut: Set<Link>,
+  pub readonly cut: Set<Link>,
 }
   claim @neighbors.size == @ranks.size and @is_up.size == @ranks.size
 

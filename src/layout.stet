@@ -16,6 +16,8 @@ pub data Link { low: Id, high: Id } where low < high
 pub fn Link.between(a: Id, b: Id) -> Link {
   require a != b
 
+  claim (result.low == a and result.high == b) or (result.low == b and result.high == a)
+
   Link { low: min(a, b), high: max(a, b) }
 }
 

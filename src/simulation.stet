@@ -2,7 +2,7 @@
 // choose.
 import random
 import ./hall { Hall }
-import ./layout { Change, Event, Layout }
+import ./layout { Change, Event, Layout, Link }
 import ./network { Network, Ticket, choices_at }
 import ./offers { Id, Millis, Route }
 import ./timing { Timing }
@@ -306,7 +306,8 @@ fn Simulation.launch(edit self, from: Id, to: Id) {
 
 // A message outlives its sender, and can even outlast a split.
 fn Simulation.arrive(edit self, ticket: Ticket, from: Id, to: Id) {
-  claim (Network.deliver called) == (from != to and not @hall.is_cut(from, to) and @hall.is_up[to])
+  claim (Network.deliver called)
+    == (from != to and not @hall.cut.has(Link.between(from, to)) and @hall.is_up[to])
   claim if (old self).is_watching_all() { @is_watching_all() }
 
   if @hall.is_cut(from, to) or not @network.stations[to].is_up {
