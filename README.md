@@ -64,18 +64,48 @@ a one-in-a-million run of losses on every link of the longest path. Set a shorte
 quicker failover.
 
 ## What's proved and what's tested
-**Proved,** for any number of devices and any order of sending, delivery, loss, crashes and restarts,
-given that all timers run at the same rate and boot counts survive a crash:
+The proofs cover calls that return. They don't rule out a panic, or a run that never ends.
+
+**Proved of the devices,** for any number of them and any order of sending, delivery, loss, crashes and
+restarts, given that all timers run at the same rate and boot counts survive a crash:
 - A device follows another's clock only if a chain of messages that left that clock less than one
   lifetime ago has reached it. So no delay, repeat or relaying revives an expired announcement.
 - Devices never follow one another in a circle, even for a moment.
 - A device picks the best of its own clock and the live announcements that it holds, by rank, then id,
-  then links. It keeps each live announcement that it accepts, unless it has one as good for as long.
+  then links, then the lower neighbor. It keeps each live announcement that it accepts, unless it has
+  one as good for as long.
+- A device's message to a neighbor that it has heard from has its own clock and every live announcement
+  that it holds, and nothing that it doesn't hold.
+
+**Proved of the routes that a run is judged by,** for any wiring, cuts and crashes (src/segments.stet):
+- Every running device in a segment has the same reference, which is a running device in that segment.
+- No clock in the segment has a better rank, or the same rank and a lower id.
+- Going from neighbor to neighbor reaches the reference over working links, in the number of links
+  given. No path is shorter, and none as short starts at a lower neighbor.
+- The wiring that they're worked out from starts as the layout's, and each crash, restart, cut, mend,
+  split and heal changes it as it should.
+
+**Proved of a run,** for any layout and seed (`Simulation.run_phase`):
+- A phase is only called settled if every device had just those routes, at the end of every millisecond
+  from the time given until the phase ended. No switch or expiry in that time goes unseen.
+- The routes given for a phase, settled or not, are the devices' own choices in its last millisecond.
+- The phases cover the whole run. It only passes if the last one is settled and none is unstable.
+- A message that arrives is handed over unless its link is cut or its recipient is down.
+
+**Checked by the compiler:** reading a layout, timing it, running it and wording the report use no
+clock, file or unseeded random number, so they depend only on the layout and the options.
 
 **Only tested:**
-- That devices do settle, on one reference for each segment, the best one, by shortest paths. Runs
-  are compared with a separate slow model, on every wiring of four devices and on random layouts with
-  random trouble. The command also checks this in every run, and reports what it finds.
-- Reading layouts, the default lifetime, the simulated faults and the report.
+- That devices do settle, and in time. The proofs say what "settled" means when a run says it, and not
+  that it will. Runs are compared with a separate slow model, on every wiring of four devices and on
+  random layouts with random trouble. The command also checks this in every run, and reports what it
+  finds.
+- That each change is applied at its time and in its order, and when a phase that hasn't settled is
+  called "NOT STABLE" and not "Still settling".
+- That devices announce at each interval, how often messages are lost, repeated and held up, and how
+  long they take.
+- That `--trace` lists every switch. It's compared with looking at each device in every millisecond.
+- Reading layouts, which includes putting devices in order of id, and the default lifetime.
+- Turning a run into the report's text and the exit code.
 
 A grid of 400 devices takes about 3 seconds to simulate, and one of 2,000 about a minute.
