@@ -104,7 +104,8 @@ test "the trace and the verdict agree with watching every device all the time" (
   set_time_limit(120s)
   layout = layout_of("""
     {ring}; interval 10ms; lifetime {20 + seed % 200}ms; delay 0ms 15ms; loss 20%; late 20% 300ms
-    at 150ms cut desk left; at 300ms crash desk; at 310ms restart far; at 600ms restart desk; end 900ms
+    at 150ms cut desk left; at 300ms crash desk; at 310ms restart far
+    at 600ms restart desk; end 900ms
     """)
   timing = Timing.of(layout)
   var simulation = Simulation(layout, timing, seed, is_traced: false)
