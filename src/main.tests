@@ -86,6 +86,15 @@ test "a run that was unstable fails, even if it ends settled" with scenarios {
   })
 }
 
+test "a later burst of loss doesn't excuse an unstable phase, or drag the run out" with scenarios {
+  with_tool(() => {
+    trouble = "lifetime 250ms\nloss 30%\nat 1m loss 0%\nat 70s loss 99%\nat 71s loss 0%"
+    result = run_command("-", input: "{trio}\ninterval 50ms\n{trouble}")
+    expect result.stdout.count("NOT STABLE") == 1
+    expect result.exit_code == 1 and result.stdout.ends_with("FAILED. The run ended at 1m11.75s.\n")
+  })
+}
+
 test "a run that ends before it has settled fails" with scenarios {
   with_tool(() => {
     result = run_command("-", input: "{trio}\nend 10ms")
