@@ -150,6 +150,35 @@ test "devices get two of the advised lifetimes to settle, and no more" {
   expect run_ring("lifetime 1ms; end 661ms").outcomes[0].verdict == :unstable
 }
 
+// Sets every condition and link that bears on the lifetime that's needed, at the time `at`.
+fn draw_conditions(edit rng: random.Rng, at: Millis) -> Text {
+  loss = [0, 5, 30, 90, 99, 100][rng.below(6)]
+  changes: List<Text> = [
+    "loss {loss}%",
+    "delay 0ms {rng.below(200)}ms",
+    "late {rng.below(50)}% {rng.below(5000)}ms",
+    if rng.chance(0.5) { "cut desk left" } else { "mend desk left" },
+  ]
+  changes.map(change => "at {at}ms {change}").join("; ")
+}
+
+test "with a lifetime that's set, what comes after a phase has no bearing on its outcome" (
+  seed: u64,
+) {
+  var rng = random.new(seed)
+  end = rng.between(1, 20_000)
+  first = "lifetime {rng.between(1, 1000)}ms; {draw_conditions(edit rng, 0)}; end {end}ms"
+  expect run_ring("{first}; {draw_conditions(edit rng, end)}", seed).outcomes[0].verdict
+    == run_ring(first, seed).outcomes[0].verdict
+}
+
+test "with a lifetime that's set, trouble that's over doesn't make the run longer" (seed: u64) {
+  var rng = random.new(seed)
+  last = "{ring}; lifetime {rng.between(1, 5000)}ms; {draw_conditions(edit rng, 1000)}"
+  expect Timing.of(layout_of("{last}; {draw_conditions(edit rng, 0)}")).end
+    == Timing.of(layout_of("{last}; loss 100%")).end
+}
+
 test "changes at one time apply in the order that they're written" {
   expect run_ring("at 5s crash desk; at 5s restart desk").outcomes[1].references() == [0, 0, 0, 0]
   expect run_ring("at 5s restart desk; at 5s crash desk").outcomes[1].references()
