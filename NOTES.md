@@ -32,5 +32,7 @@
 - A message is lost if its link is cut when it's sent or when it arrives, or if its recipient is down
   when it arrives. So it can outlive its sender, or outlast a split.
 - Under `loss 100%`, each device counts as a segment of its own.
-- Devices get two lifetimes to settle after a change. If the layout's lifetime is shorter than the
-  default would be, the report warns of that, and the default is used for this and for the run's end.
+- Each phase's wiring and conditions need a certain lifetime, and the default is the longest of those.
+  The report warns if the layout sets a shorter one.
+- Devices get two lifetimes to settle after a change. If that phase needs a longer lifetime than the
+  layout sets, the one that it needs is used for this, and in the last phase for the run's end.

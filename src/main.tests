@@ -82,7 +82,7 @@ test "a run that was unstable fails, even if it ends settled" with scenarios {
   with_tool(() => {
     result = run_command("-", input: "{trio}\nlifetime 60ms\nat 1s split amp")
     expect result.stdout.count("NOT STABLE") == 1 and result.stdout.count("Settled after") == 1
-    expect result.exit_code == 1 and result.stdout.ends_with("FAILED. The run ended at 1.9s.\n")
+    expect result.exit_code == 1 and result.stdout.ends_with("FAILED. The run ended at 1.3s.\n")
   })
 }
 

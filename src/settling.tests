@@ -162,6 +162,10 @@ test "a random layout settles after a random burst of trouble" (seed: u64) {
   expect run.is_success()
   model.expect_settled(run.outcomes[run.outcomes.size - 1])
 
+  // The last phase settles in time with just the lifetime that it needs, whatever came before it.
+  needed = Timing.of(layout_file.parse(text)).needed_lifetimes[models.size - 1]
+  model.expect_settled(run_text("{text}lifetime {needed}ms", seed).outcomes[models.size - 1])
+
   // An earlier phase may be cut short, but it's never called settled when it wasn't.
   expect run.outcomes.map(outcome => outcome.start) == models.keys()
   for outcome in run.outcomes {

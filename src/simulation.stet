@@ -124,7 +124,7 @@ pub fn run(layout: Layout, timing: Timing, seed: u64, is_traced: Bool = false) -
     }
 
     end = phases.get(index + 1)?.start else timing.end
-    outcomes.push(simulation.run_phase(phase.events, end, timing.time_to_settle))
+    outcomes.push(simulation.run_phase(phase.events, end, timing.time_to_settle(index)))
   }
 
   Run { outcomes, traffic: simulation.traffic }

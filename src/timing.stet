@@ -11,8 +11,7 @@ const negligible_chance = 1e-6
 
 pub data Timing {
   lifetime: Period,
-  advised_lifetime: Period,  // Long enough for every phase of the layout.
-  time_to_settle: Millis,    // From a change until every device has to be right.
+  needed_lifetimes: List<Period>,  // What each phase's own wiring and conditions call for.
   end: Time,
 }
 
@@ -20,21 +19,32 @@ pub data Timing {
 pub data TooLong {}
 
 pub fn Timing.of(layout: Layout) -> Timing uses nothing {
-  var hall = Hall(layout), advised_lifetime: Period = 1
+  var hall = Hall(layout), needed_lifetimes = List<Period>()
   for phase in layout.phases() {
     for event in phase.events { hall.apply(event.change) }
-    advised_lifetime = max(advised_lifetime, lifetime_for(hall, layout.interval))
+    needed_lifetimes.push(lifetime_for(hall, layout.interval))
   }
 
-  lifetime = layout.lifetime else advised_lifetime
+  lifetime = layout.lifetime else longest(needed_lifetimes)
 
-  // It takes one lifetime for old announcements to expire, and another for new ones to spread. By
-  // default the run goes on for a third, to show that it stays settled.
-  longer = max(lifetime, advised_lifetime)
+  // By default the last phase gets its time to settle, and half as long again to show that it stays
+  // settled.
+  longer = max(lifetime, needed_lifetimes[needed_lifetimes.size - 1])
   last_event = layout.events.last()?.at else 0
   end = layout.end else Time.of(last_event + 3 * longer) else fail TooLong {}
-  Timing { lifetime, advised_lifetime, time_to_settle: 2 * longer, end }
+  Timing { lifetime, needed_lifetimes, end }
 }
+
+// Long enough for every phase of the layout.
+pub fn Timing.advised_lifetime(self) -> Period { longest(@needed_lifetimes) }
+
+// From the start of a phase until every device has to be right. It takes one lifetime for old
+// announcements to expire, and another for new ones to spread.
+pub fn Timing.time_to_settle(self, phase: Size) -> Millis {
+  2 * max(@lifetime, @needed_lifetimes[phase])
+}
+
+fn longest(lifetimes: [Period]) -> Period { lifetimes.max() else panic("a run has a phase") }
 
 // Allows for the longest path in use, and for one link more.
 fn lifetime_for(hall: Hall, interval: Period) -> Period {

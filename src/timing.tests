@@ -28,11 +28,19 @@ test "the lifetime allows for distance, loss and delay" {
 }
 
 test "a run gets time to settle after its last event, even if its lifetime is too short" {
-  expect timing_with("lifetime 7ms; at 1s heal")
-    == Timing { lifetime: 7, advised_lifetime: 220, time_to_settle: 440, end: 1660 }
-  expect timing_with("lifetime 1s")
-    == Timing { lifetime: 1000, advised_lifetime: 220, time_to_settle: 2000, end: 3000 }
+  short = timing_with("lifetime 7ms; at 1s heal")
+  expect short == Timing { lifetime: 7, needed_lifetimes: [220, 220], end: 1660 }
+  expect short.advised_lifetime() == 220 and short.time_to_settle(1) == 440
+  long = timing_with("lifetime 1s")
+  expect long == Timing { lifetime: 1000, needed_lifetimes: [220], end: 3000 }
+  expect long.advised_lifetime() == 220 and long.time_to_settle(0) == 2000
   expect timing_with("end 5ms").end == 5
+}
+
+test "each phase gets the time that it needs, and the advice covers them all" {
+  timing = timing_with("lifetime 300ms; at 1s loss 50%; at 2s loss 0%")
+  expect List.filled_by(3, phase => timing.time_to_settle(phase)) == [600, 8040, 600]
+  expect timing.advised_lifetime() == 4020 and timing.end == 2900
 }
 
 test "a lifetime or a run that's too long to represent is refused" {
