@@ -95,6 +95,15 @@ test "a later burst of loss doesn't excuse an unstable phase, or drag the run ou
   })
 }
 
+test "a run doesn't pass by ending just as its flapping devices happen to be right" with scenarios {
+  with_tool(() => {
+    result = run_command("-", input: "{trio}\nlifetime 90ms\nend 555ms")
+    expect not result.stdout.contains("(expected:")
+    expect not result.stdout.contains("Settled")
+    expect result.exit_code == 1 and result.stdout.ends_with("FAILED. The run ended at 555ms.\n")
+  })
+}
+
 test "a run that ends before it has settled fails" with scenarios {
   with_tool(() => {
     result = run_command("-", input: "{trio}\nend 10ms")
