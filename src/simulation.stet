@@ -111,6 +111,9 @@ pub fn run(layout: Layout, timing: Timing, seed: u64, is_traced: Bool = false) -
 
   claim is_unbroken(result.outcomes, timing.end)
 
+  // Where the lifetime may be too short, being right for a moment doesn't count as settled.
+  claim every index, outcome in result.outcomes { has_lasted(outcome, timing, index) }
+
   var simulation = Simulation(layout, timing, seed, is_traced)
   simulation.start_announcing()
 
@@ -128,6 +131,15 @@ pub fn run(layout: Layout, timing: Timing, seed: u64, is_traced: Bool = false) -
   }
 
   Run { outcomes, traffic: simulation.traffic }
+}
+
+// Whether a phase that's called settled either had the lifetime that it needs, or stayed right for
+// that long.
+spec fn has_lasted(outcome: Outcome, timing: Timing, phase: Size) -> Bool {
+  needed = timing.needed_lifetimes.get(phase) else return false
+  if outcome.verdict is :settled(after) {
+    timing.lifetime >= needed or outcome.end - (outcome.start + after) >= needed
+  }
 }
 
 // Whether each phase starts as the one before it ends, from power on until `end`.

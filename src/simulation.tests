@@ -80,6 +80,22 @@ test "a device that keeps losing its reference is unstable, whenever the run sto
   }
 }
 
+// Each announcement expires before the next one is made, so no device can keep its reference.
+test "devices that can't stay right are never called settled, wherever their phases end" (
+  seed: u64,
+) {
+  var rng = random.new(seed), at = 0
+  var lines = "lifetime {rng.between(80, 99)}ms; delay 0ms {rng.below(5)}ms"
+  for _ in 0..rng.below(20) {
+    at += rng.below(500)
+    lines.add("; at {at}ms heal")
+  }
+
+  result = run_text("{pair}; {lines}; end {at + rng.below(500)}ms", seed)
+  expect result.outcomes.all(outcome => outcome.verdict is not :settled(_))
+  expect not result.is_success()
+}
+
 test "messages are lost, repeated and held up about as often as was asked" {
   traffic = run_ring("loss 20%; repeat 50%; late 25% 10ms; end 125s").traffic
   expect traffic.sent == 10_000
