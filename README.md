@@ -20,9 +20,13 @@ The report has a part for power on and one for each later time at which somethin
       master     (down)     -              -
 
 "Still settling" means that the next event or the end came too soon, and "NOT STABLE" that a device
-was wrong after it had had time to settle. `--trace` adds every change of reference or path, and
-`--seed` picks other luck. The exit code is 0 if the run ends settled and was never unstable, 1 if
-not, 2 for bad input, and 3 if the report couldn't be written.
+was wrong after it had had time to settle. If you set a shorter lifetime than a phase needs, devices
+may be right only now and then. So they have to stay right for the lifetime that's needed, and until
+they have, the report says "Right after" and not "Settled after".
+
+`--trace` adds every change of reference or path, and `--seed` picks other luck. The exit code is 0 if
+the run ends settled and was never unstable, 1 if not, 2 for bad input, and 3 if the report couldn't
+be written.
 
 ## Layouts
 A layout is a text file, or `-` for standard input. Lines come in any order, and `#` starts a comment.
@@ -34,7 +38,7 @@ Times are whole milliseconds, written as `250ms`, `1.5s` or `2m`.
 | `link desk amp` | A two-way link. |
 | `interval 100ms` | How often devices announce. This is the default. |
 | `lifetime 2s` | How long an announcement lasts. By default, it's fitted to the layout. |
-| `end 1m` | When the run ends. By default, three lifetimes after the last event. |
+| `end 1m` | When the run ends. By default, three lifetimes after the last event, or longer if the lifetime may be too short. |
 | `at 5s CHANGE` | One of the changes below. Without `at`, a change applies from the start. |
 
 | Change | Meaning |
@@ -85,9 +89,11 @@ restarts, given that all timers run at the same rate and boot counts survive a c
 - The wiring that they're worked out from starts as the layout's, and each crash, restart, cut, mend,
   split and heal changes it as it should.
 
-**Proved of a run,** for any layout and seed (`Simulation.run_phase`):
+**Proved of a run,** for any layout and seed (src/simulation.stet):
 - A phase is only called settled if every device had just those routes, at the end of every millisecond
   from the time given until the phase ended. No switch or expiry in that time goes unseen.
+- If its lifetime was shorter than it needs, they also stayed right for the one that it needs. Working
+  out what it needs is only tested.
 - The routes given for a phase, settled or not, are the devices' own choices in its last millisecond.
 - The phases cover the whole run. It only passes if the last one is settled and none is unstable.
 - A message that arrives is handed over unless its link is cut or its recipient is down.

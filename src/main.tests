@@ -100,6 +100,8 @@ test "a run doesn't pass by ending just as its flapping devices happen to be rig
     result = run_command("-", input: "{trio}\nlifetime 90ms\nend 555ms")
     expect not result.stdout.contains("(expected:")
     expect not result.stdout.contains("Settled")
+    expect result.stdout.lines()
+      .has("  Right after 552ms, but not yet for the 300ms that it takes to count as settled.")
     expect result.exit_code == 1 and result.stdout.ends_with("FAILED. The run ended at 555ms.\n")
   })
 }

@@ -43,6 +43,8 @@ fn describe_phase(outcome: Outcome, members: [Member]) -> Text {
   end = format_time(outcome.end)
   text.add(match outcome.verdict {
     :settled(after) => "  Settled after {format_time(after)}.\n"
+    :unconfirmed(after, needed) => "  Right after {format_time(after)}, "
+      + "but not yet for the {format_time(needed)} that it takes to count as settled.\n"
     :unfinished => "  Still settling at {end}.\n"
     :unstable => "  NOT STABLE: devices were wrong after they'd had time to settle. At {end}:\n"
   })

@@ -8,9 +8,14 @@ import ./offers { Id, Millis, Route }
 import ./timing { Timing }
 
 pub type Verdict =
-  | settled(after: Millis)  // Every device was right from then until the phase ended.
-  | unfinished              // The phase ended before the devices had had their time to settle.
-  | unstable                // Some device was wrong even after that time.
+  // Every device was right from then until the phase ended.
+  | settled(after: Millis)
+  // The same, but for less time than is `needed` to trust a lifetime that may be too short.
+  | unconfirmed(after: Millis, needed: Millis)
+  // The phase ended before the devices had had their time to settle.
+  | unfinished
+  // Some device was wrong even after that time.
+  | unstable
 
 // A device took a new route, or went down.
 pub data Switch { at: Millis, device: Id, route: Route? }
@@ -106,7 +111,7 @@ spec fn Simulation.is_watching_all(self) -> Bool {
 pub fn run(layout: Layout, timing: Timing, seed: u64, is_traced: Bool = false) -> Run uses nothing {
   // The outcomes are just as `run_phase` returned them, and leave out no part of the run.
   claim every outcome in result.outcomes {
-    any Simulation.run_phase(_, _, _, _) returned judged { judged == outcome }
+    any Simulation.run_phase(_, _, _, _, _) returned judged { judged == outcome }
   }
 
   claim is_unbroken(result.outcomes, timing.end)
@@ -121,13 +126,16 @@ pub fn run(layout: Layout, timing: Timing, seed: u64, is_traced: Bool = false) -
   var outcomes = List<Outcome>()
   for index, phase in phases {
     invariant is_unbroken(outcomes, simulation.network.now)
+    invariant outcomes.size == index
+    invariant every done, outcome in outcomes { has_lasted(outcome, timing, done) }
     invariant index < phases.size or simulation.network.now == timing.end
     invariant every outcome in outcomes {
-      any Simulation.run_phase(_, _, _, _) returned judged { judged == outcome }
+      any Simulation.run_phase(_, _, _, _, _) returned judged { judged == outcome }
     }
 
     end = phases.get(index + 1)?.start else timing.end
-    outcomes.push(simulation.run_phase(phase.events, end, timing.time_to_settle(index)))
+    (to_settle, to_confirm) = (timing.time_to_settle(index), timing.time_to_confirm(index))
+    outcomes.push(simulation.run_phase(phase.events, end, to_settle, to_confirm))
   }
 
   Run { outcomes, traffic: simulation.traffic }
@@ -172,6 +180,7 @@ fn Simulation.run_phase(
   events: [Event],
   end: Millis,
   time_to_settle: Millis,
+  time_to_confirm: Millis,
 ) -> Outcome {
   claim result.start == old @network.now and result.end == end and end == @network.now
   claim @hall.is_right(result.right_routes)
@@ -180,13 +189,15 @@ fn Simulation.run_phase(
   claim result.routes
     == if end > result.start { @network.past[end - 1] } else { choices_at(@network.stations, end) }
 
-  // A phase is only called settled if every device was right, from the time given until its end.
-  claim if result.verdict is :settled(after) {
+  // A phase is only called settled or right if every device was, from the time given until its end.
+  claim if result.verdict is :settled(after) | :unconfirmed(after, _) {
     0 <= after <= time_to_settle
       and (after == 0 or result.start + after < end)
       and result.routes == result.right_routes
       and every time in result.start + after..end { @network.past[time] == result.right_routes }
   }
+
+  claim if result.verdict is :settled(after) { end - (result.start + after) >= time_to_confirm }
 
   start = @network.now
   @last_switch = start
@@ -204,7 +215,8 @@ fn Simulation.run_phase(
   @run_until(end)
 
   right_routes = @hall.right_routes()
-  verdict = judge(@routes, right_routes, @last_switch - start, end - start, time_to_settle)
+  verdict =
+    judge(@routes, right_routes, @last_switch - start, end - start, time_to_settle, time_to_confirm)
   switches = replace(edit @switches, [])
   Outcome { start, end, events, switches, routes: @routes, right_routes, verdict }
 }
@@ -216,12 +228,19 @@ fn judge(
   last_switch: Millis,
   length: Millis,
   time_to_settle: Millis,
+  time_to_confirm: Millis,
 ) -> Verdict {
-  claim (result is :settled(_)) == (routes == right_routes and last_switch <= time_to_settle)
+  spec is_right_in_time = routes == right_routes and last_switch <= time_to_settle
+  claim (result is :settled(_)) == (is_right_in_time and length - last_switch >= time_to_confirm)
+  claim (result is :settled(_) | :unconfirmed(_, _)) == is_right_in_time
 
   if last_switch > time_to_settle { return :unstable }
-  if routes == right_routes { return :settled(last_switch) }
-  if length <= time_to_settle { :unfinished } else { :unstable }
+  if routes != right_routes {
+    return if length <= time_to_settle { :unfinished } else { :unstable }
+  }
+
+  if length - last_switch < time_to_confirm { return :unconfirmed(last_switch, time_to_confirm) }
+  :settled(last_switch)
 }
 
 fn Simulation.apply(edit self, change: Change) {

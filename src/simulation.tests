@@ -56,12 +56,12 @@ test "a dead clock's stragglers do arrive, long after it has expired, and change
   var simulation = Simulation(layout, Timing.of(layout), 1, is_traced: true)
   simulation.start_announcing()
   phases = layout.phases()
-  _ = simulation.run_phase(phases[0].events, 10_000, 6000)
-  expect simulation.run_phase(phases[1].events, 13_000, 6000).references() == [none, 3, 3, 3]
+  _ = simulation.run_phase(phases[0].events, 10_000, 6000, 0)
+  expect simulation.run_phase(phases[1].events, 13_000, 6000, 0).references() == [none, 3, 3, 3]
 
   stragglers = simulation.arrivals_from(0)
   expect stragglers.size > 20 and stragglers.any(at => at > 25_000)
-  expect simulation.run_phase([], 40_000, 6000).switches.is_empty()
+  expect simulation.run_phase([], 40_000, 6000, 0).switches.is_empty()
   expect simulation.arrivals_from(0).is_empty()
 }
 
@@ -129,7 +129,7 @@ test "the trace and the verdict agree with watching every device all the time" (
   var traced: List<Route?> = List.filled(4, none)
   for outcome in run(layout, timing, seed, is_traced: true).outcomes {
     for now in outcome.start..outcome.end {
-      _ = simulation.run_phase(outcome.events.filter(event => event.at == now), now + 1, 0)
+      _ = simulation.run_phase(outcome.events.filter(event => event.at == now), now + 1, 0, 0)
       chosen: List<Route?> = simulation.network.stations.map(station => {
         if station.is_up { station.device.choice(now - station.started) } else { none }
       })
@@ -139,7 +139,8 @@ test "the trace and the verdict agree with watching every device all the time" (
       }
 
       expect traced == chosen
-      if outcome.verdict is :settled(after) and now >= outcome.start + after {
+      if outcome.verdict is :settled(after) | :unconfirmed(after, _)
+          and now >= outcome.start + after {
         expect chosen == outcome.right_routes
       }
     }
@@ -148,17 +149,31 @@ test "the trace and the verdict agree with watching every device all the time" (
   }
 }
 
-fn verdict(is_right: Bool, last_switch: Millis, length: Millis) -> Verdict {
+fn verdict(is_right: Bool, last_switch: Millis, length: Millis, to_confirm: Millis) -> Verdict {
   right: Route? = Route { clock: Clock { rank: 1, id: 0 }, links: 0, via: 0 }
-  judge([if is_right { right } else { none }], [right], last_switch, length, time_to_settle: 100)
+  judge([if is_right { right } else { none }], [right], last_switch, length, 100, to_confirm)
 }
 
 test verdict {
-  true, 0, 0     => :settled(0)
-  true, 100, 500 => :settled(100)
-  true, 101, 500 => :unstable
-  false, 50, 100 => :unfinished
-  false, 50, 101 => :unstable
+  true, 0, 0, 0      => :settled(0)
+  true, 100, 500, 0  => :settled(100)
+  true, 101, 500, 0  => :unstable
+  false, 50, 100, 0  => :unfinished
+  false, 50, 101, 0  => :unstable
+  true, 100, 150, 50 => :settled(100)
+  true, 100, 149, 50 => :unconfirmed(100, 50)
+  true, 101, 102, 50 => :unstable
+  false, 50, 60, 50  => :unfinished
+}
+
+// The ring is advised a lifetime of 330ms, though 329ms does just as well.
+test "only a lifetime that may be too short has to be confirmed, and one that works is" (
+  seed: u64,
+) {
+  :settled(after) = run_ring("lifetime 329ms", seed).outcomes[0].verdict else panic("it works")
+  expect run_ring("lifetime 329ms; end {after + 330}ms", seed).is_success()
+  expect not run_ring("lifetime 329ms; end {after + 329}ms", seed).is_success()
+  expect run_ring("lifetime 330ms; end {after + 1}ms", seed).is_success()
 }
 
 test "devices get two of the advised lifetimes to settle, and no more" {

@@ -44,6 +44,13 @@ pub fn Timing.time_to_settle(self, phase: Size) -> Millis {
   2 * max(@lifetime, @needed_lifetimes[phase])
 }
 
+// How long devices have to stay right before a phase counts as settled. With too short a lifetime
+// they may keep losing their reference, and be right in between.
+pub fn Timing.time_to_confirm(self, phase: Size) -> Millis {
+  needed = @needed_lifetimes[phase]
+  if @lifetime < needed { needed } else { 0 }
+}
+
 fn longest(lifetimes: [Period]) -> Period { lifetimes.max() else panic("a run has a phase") }
 
 // Allows for the longest path in use, and for one link more.
