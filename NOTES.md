@@ -5,10 +5,25 @@
   in "first choice", and between equal clocks the lower identity wins.
 - **May devices follow one another in a circle for a moment?** The spec only forbids staying in one.
   Here a circle never forms at all. The price is that a restarted device stays on its own clock for
-  one announcement lifetime before it follows anyone.
+  one announcement lifetime before it follows anyone. So rebooting the sample hall's desk takes every
+  device behind it off a healthy master, for up to a third of a second.
 - **Do the devices' timers drift?** The spec leaves out adjusting clocks, so timers here may disagree
   on the time but run at one rate. Real devices would have to take a margin for drift off each
-  deadline, and add it to the wait after a restart.
+  deadline, and add it to the wait after a restart. That margin has to grow with the time since the
+  neighbor was last heard: after an hour apart, a drift of 100ppm adds 360ms to an announcement.
+- **Can a real device keep its boot count through a crash?** Here it always does. One that lost it
+  after an hour's running could be handed announcements that last an hour, which breaks rule 4. The
+  alternative is a random number for each boot, with a handshake.
+- **Should a run pass if an earlier phase was cut short?** Here it does, so events that come less than
+  two lifetimes apart can hide devices that never settle between them. Failing such runs would rule
+  out trying a quick series of faults.
+- **How long must devices stay right to count as settled?** Here any time will do if the lifetime is as
+  long as the phase needs, so a run that ends soon after a crash can pass while the dead clock's last
+  message is still on its way. With a shorter lifetime, they have to stay right for the one that's
+  needed, which can still miss a rare lapse. Asking for longer would fail more short, healthy runs.
+- **Should a brief burst of loss set the default lifetime?** Here the worst phase does, however short.
+  One second of `loss 99%` takes the sample hall's lifetime, and so its failover, from 2.55s to over
+  11 minutes. The alternative is to ride out short phases. A layout can set its own lifetime.
 
 ## Rules that must always hold
 1. Once things settle, every device in a connected segment names the same reference.

@@ -90,10 +90,11 @@ restarts, given that all timers run at the same rate and boot counts survive a c
   split and heal changes it as it should.
 
 **Proved of a run,** for any layout and seed (src/simulation.stet):
-- A phase is only called settled if every device had just those routes, at the end of every millisecond
-  from the time given until the phase ended. No switch or expiry in that time goes unseen.
-- If its lifetime was shorter than it needs, they also stayed right for the one that it needs. Working
-  out what it needs is only tested.
+- A phase is only called settled or right if every device had just those routes, at the end of every
+  millisecond from the time given until the phase ended. No switch or expiry in that time goes unseen.
+  That doesn't show that they'd have stayed right in a longer run.
+- If the lifetime is shorter than a phase needs, it's only called settled once devices have stayed
+  right for the lifetime that it needs.
 - The routes given for a phase, settled or not, are the devices' own choices in its last millisecond.
 - The phases cover the whole run. It only passes if the last one is settled and none is unstable.
 - A message that arrives is handed over unless its link is cut or its recipient is down.
@@ -111,7 +112,9 @@ clock, file or unseeded random number, so they depend only on the layout and the
 - That devices announce at each interval, how often messages are lost, repeated and held up, and how
   long they take.
 - That `--trace` lists every switch. It's compared with looking at each device in every millisecond.
-- Reading layouts, which includes putting devices in order of id, and the default lifetime.
+- Reading layouts, which includes putting devices in order of id.
+- The lifetime that each phase needs, its time to settle, and the default lifetime and end.
 - Turning a run into the report's text and the exit code.
 
-A grid of 400 devices takes about 3 seconds to simulate, and one of 2,000 about a minute.
+A grid of 400 devices takes about 3 seconds to simulate, and one of 2,000 about a minute. Long paths
+cost the most: a chain of 300 with 5% loss takes about half a minute.
