@@ -38,8 +38,6 @@ pub fn Hall.new(layout: Layout) -> Hall {
 
   var neighbors = List.filled(layout.members.size, List<Id>())
   for link in layout.links {
-    invariant neighbors.size == layout.members.size
-    invariant every done in layout.links { _rest.has(done) or done.high < neighbors.size }
     invariant every a in 0..neighbors.size, b: Id {
       neighbors[a].has(b)
         == (a != b and layout.links.has(Link.between(a, b)) and not _rest.has(Link.between(a, b)))
