@@ -6,7 +6,7 @@
 - **May devices follow one another in a circle for a moment?** The spec only forbids staying in one.
   Here a circle never forms at all. The price is that a restarted device stays on its own clock for
   one announcement lifetime before it follows anyone. So rebooting the sample hall's desk takes every
-  device behind it off a healthy master, for up to a third of a second.
+  device behind it off a healthy master, for about a third of a second.
 - **Do the devices' timers drift?** The spec leaves out adjusting clocks, so timers here may disagree
   on the time but run at one rate. Real devices would have to take a margin for drift off each
   deadline, and add it to the wait after a restart. That margin has to grow with the time since the
