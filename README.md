@@ -20,7 +20,7 @@ The report has a part for power on and one for each later time at which somethin
       master     (down)     -              -
 
 "Still settling" means that the next event or the end came too soon, and "NOT STABLE" that a device
-was wrong after it had had time to settle. If you set a shorter lifetime than a phase needs, devices
+was wrong after it had had time to settle. If the lifetime is shorter than a phase needs, devices
 may be right only now and then. So they have to stay right for the lifetime that's needed, and until
 they have, the report says "Right after" and not "Settled after".
 
@@ -63,9 +63,16 @@ They're in src/device.stet and src/offers.stet.
 - **Restarting.** A restarted device stays on its own clock for one lifetime, until everything that
   it relayed before has expired.
 
-A dead clock stays in control for up to one lifetime. The default lifetime is cautious: it allows for
-a one-in-a-million run of losses on every link of the longest path. Set a shorter one to try a
-quicker failover.
+## The default lifetime
+A dead clock stays in control for up to one lifetime. The lifetime that a phase needs is cautious: it
+allows for a one-in-a-million run of losses on every link of the longest path.
+
+The default rides out a brief phase. Each phase counts for what it needs, or for its own length plus
+what the next phase counts for, whichever is less. The last counts for all that it needs, and the
+default is the most that any counts for. So a second of `loss 99%` takes the sample hall from 2.55s to
+3.55s, though that second is still judged by the 11m34.55s that it needs.
+
+Set a shorter lifetime to try a quicker failover. The report then warns of it, and advises the default.
 
 ## What's proved and what's tested
 The proofs cover calls that return. They don't rule out a panic, or a run that never ends.

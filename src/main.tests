@@ -3,14 +3,15 @@ import server/scenarios { CommandResult, run_command, start_command, write_file 
 
 const hall_layout: [u8] = embed "../examples/hall.layout"
 
-const trio = """
+const chain = """
   device desk id 1 rank 1
   device amp id 2 rank 2
   device mic id 3 rank 3
   link desk amp
   link amp mic
-  delay 0ms 0ms
   """
+
+const trio = "{chain}\ndelay 0ms 0ms"
 
 fn with_tool(scene: fn()) {
   scenarios.run(main, autostart: false, () => {
@@ -122,6 +123,145 @@ test "the sample hall settles in every phase, and its report depends only on the
     expect result.exit_code == 0 and result.stdout.count("Settled after") == 5
     expect run_command("hall --seed 7") == result
     expect run_command("hall --seed 8").stdout.lines()[1..] != result.stdout.lines()[1..]
+  })
+}
+
+// Runs a layout with some lines added, and leaves the tables and blank lines out of its report.
+fn outline(layout: [u8], lines: Str) -> CommandResult {
+  result = run_command("-", input: "{layout.utf8_lossy()}\n{lines.replace("; ", "\n")}")
+  var stdout = ""
+  for part in result.stdout.split_text("\n\n") {
+    stdout.add("{part.cut_text("\n  device ").0.trim_end()}\n")
+  }
+
+  CommandResult { ..result, stdout: stdout.trim_end() }
+}
+
+test "after a second of heavy loss, the sample hall still notices each fault" with scenarios {
+  expected = """
+    6 devices and 6 links, with seed 1.
+    Devices announce every 100ms, and an announcement lasts 3.55s.
+    At 0s: power on, loss 5%, repeat 2%, late 1% 20s
+      Settled after 359ms.
+    At 5s: loss 99%
+      Right after 0s, but not yet for the 11m34.55s that it takes to count as settled.
+    At 6s: loss 5%
+      Settled after 0s.
+    At 10s: cut desk left-amp
+      Settled after 3.415s.
+    At 20s: crash master
+      Settled after 3.516s.
+    At 30s: split stagebox monitors left-amp
+      Settled after 3.496s.
+    At 40s: heal, restart master
+      Settled after 260ms.
+    Messages: 5,875 sent, 1,363 lost, 97 repeated, 47 late.
+    Passed. The run ended at 50.65s.
+    """
+  with_tool(() => {
+    expect outline(hall_layout, "at 5s loss 99%; at 6s loss 5%")
+      == CommandResult { stdout: expected }
+  })
+}
+
+test "two kinds of brief trouble in a row are ridden out together" with scenarios {
+  lines = """
+    at 2s loss 99%; at 2500ms loss 0%; at 2500ms delay 2s 3s
+    at 3200ms delay 1ms 5ms; at 10s crash desk
+    """
+  expected = """
+    3 devices and 2 links, with seed 1.
+    Devices announce every 100ms, and an announcement lasts 1.53s.
+    At 0s: power on
+      Settled after 155ms.
+    At 2s: loss 99%
+      Right after 0s, but not yet for the 6m52.53s that it takes to count as settled.
+    At 2.5s: loss 0%, delay 2s 3s
+      Right after 0s, but not yet for the 18.3s that it takes to count as settled.
+    At 3.2s: delay 1ms 5ms
+      Settled after 0s.
+    At 10s: crash desk
+      Settled after 1.497s.
+    Messages: 538 sent, 66 lost, 0 repeated, 0 late.
+    Passed. The run ended at 14.59s.
+    """
+  with_tool(() => {
+    expect outline(chain, lines) == CommandResult { stdout: expected }
+  })
+}
+
+test "trouble that lasts gets the lifetime that it needs" with scenarios {
+  expected = """
+    3 devices and 2 links, with seed 1.
+    Devices announce every 100ms, and an announcement lasts 6.03s.
+    At 0s: power on
+      Settled after 155ms.
+    At 2s: loss 50%
+      Settled after 0s.
+    At 1m0s: loss 0%
+      Settled after 0s.
+    Messages: 3,124 sent, 1,179 lost, 0 repeated, 0 late.
+    Passed. The run ended at 1m18.09s.
+    """
+  with_tool(() => {
+    expect outline(chain, "at 2s loss 50%; at 1m loss 0%") == CommandResult { stdout: expected }
+  })
+}
+
+test "an early end doesn't make the last phase a brief one" with scenarios {
+  expected = """
+    3 devices and 2 links, with seed 1.
+    Devices announce every 100ms, and an announcement lasts 4.02s.
+    At 0s: power on
+      Settled after 155ms.
+    At 2s: loss 50%, crash desk
+      Still settling at 3s.
+    Messages: 110 sent, 19 lost, 0 repeated, 0 late.
+    FAILED. The run ended at 3s.
+    """
+  with_tool(() => {
+    expect outline(chain, "at 2s loss 50%; at 2s crash desk; end 3s")
+      == CommandResult { exit_code: 1, stdout: expected }
+  })
+}
+
+test "a lifetime just below the default gets the warning" with scenarios {
+  expected = """
+    3 devices and 2 links, with seed 1.
+    Devices announce every 100ms, and an announcement lasts 1.329s.
+    That may be too short for this layout. A lifetime of 1.33s is advised.
+    At 0s: power on
+      Settled after 155ms.
+    At 2s: loss 99%
+      Right after 0s, but not yet for the 6m52.53s that it takes to count as settled.
+    At 3s: loss 0%
+      Settled after 0s.
+    Messages: 280 sent, 40 lost, 0 repeated, 0 late.
+    Passed. The run ended at 6.987s.
+    """
+  with_tool(() => {
+    expect outline(chain, "at 2s loss 99%; at 3s loss 0%; lifetime 1329ms")
+      == CommandResult { stdout: expected }
+  })
+}
+
+test "a lifetime that equals the default gets no warning, though a phase needs more"
+    with scenarios {
+  expected = """
+    3 devices and 2 links, with seed 1.
+    Devices announce every 100ms, and an announcement lasts 1.33s.
+    At 0s: power on
+      Settled after 155ms.
+    At 2s: loss 99%
+      Right after 0s, but not yet for the 6m52.53s that it takes to count as settled.
+    At 3s: loss 0%
+      Settled after 0s.
+    Messages: 280 sent, 40 lost, 0 repeated, 0 late.
+    Passed. The run ended at 6.99s.
+    """
+  with_tool(() => {
+    expect outline(chain, "at 2s loss 99%; at 3s loss 0%; lifetime 1330ms")
+      == CommandResult { stdout: expected }
   })
 }
 

@@ -23,8 +23,8 @@ fn introduction(layout: Layout, timing: Timing, seed: u64) -> Text {
   var text = "{devices} and {links}, with seed {seed}.\n"
   text.add("Devices announce every {format_time(layout.interval)}, ")
   text.add("and an announcement lasts {format_time(timing.lifetime)}.\n")
-  if timing.lifetime < timing.advised_lifetime() {
-    advised = format_time(timing.advised_lifetime())
+  if timing.lifetime < timing.advised_lifetime {
+    advised = format_time(timing.advised_lifetime)
     text.add("That may be too short for this layout. A lifetime of {advised} is advised.\n")
   }
 

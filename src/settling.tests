@@ -45,6 +45,10 @@ fn Model.distances(self) -> List<List<Int>> {
 
 fn Model.expect_settled(self, outcome: Outcome) {
   expect outcome.verdict is :settled(_)
+  @expect_right(outcome)
+}
+
+fn Model.expect_right(self, outcome: Outcome) {
   links = @distances()
   for id, chosen in outcome.routes {
     expect (chosen is not none) == @is_up[id]
@@ -166,10 +170,12 @@ test "a random layout settles after a random burst of trouble" (seed: u64) {
   needed = Timing.of(layout_file.parse(text)).needed_lifetimes[models.size - 1]
   model.expect_settled(run_text("{text}lifetime {needed}ms", seed).outcomes[models.size - 1])
 
-  // An earlier phase may be cut short, but it's never called settled when it wasn't.
+  // An earlier phase may be cut short, but it's never called settled or right when it wasn't.
   expect run.outcomes.map(outcome => outcome.start) == models.keys()
   for outcome in run.outcomes {
-    if outcome.verdict is :settled(_) { models[outcome.start].expect_settled(outcome) }
+    if outcome.verdict is :settled(_) | :unconfirmed(_, _) {
+      models[outcome.start].expect_right(outcome)
+    }
   }
 }
 

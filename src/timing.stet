@@ -3,7 +3,7 @@
 // Relaying never extends an announcement, so it has to last the whole way to the farthest device.
 // But a dead clock stays in control until its announcements expire, so shorter is better.
 import ./hall { Conditions, Hall }
-import ./layout { Layout, Period, Time, max_time }
+import ./layout { Layout, Period, Phase, Time, max_time }
 import ./offers { Millis }
 
 // A run of lost messages that's less likely than this isn't allowed for.
@@ -11,6 +11,7 @@ const negligible_chance = 1e-6
 
 pub data Timing {
   lifetime: Period,
+  advised_lifetime: Period,        // The default, which is used unless the layout sets its own.
   needed_lifetimes: List<Period>,  // What each phase's own wiring and conditions call for.
   end: Time,
 }
@@ -19,24 +20,39 @@ pub data Timing {
 pub data TooLong {}
 
 pub fn Timing.of(layout: Layout) -> Timing uses nothing {
+  phases = layout.phases()
   var hall = Hall(layout), needed_lifetimes = List<Period>()
-  for phase in layout.phases() {
+  for phase in phases {
     for event in phase.events { hall.apply(event.change) }
     needed_lifetimes.push(lifetime_for(hall, layout.interval))
   }
 
-  lifetime = layout.lifetime else longest(needed_lifetimes)
+  advised_lifetime = advise_lifetime(phases, needed_lifetimes)
+  lifetime = layout.lifetime else advised_lifetime
 
   // By default the last phase gets its time to settle, and half as long again to show that it stays
   // settled.
   longer = max(lifetime, needed_lifetimes[needed_lifetimes.size - 1])
   last_event = layout.events.last()?.at else 0
   end = layout.end else Time.of(last_event + 3 * longer) else fail TooLong {}
-  Timing { lifetime, needed_lifetimes, end }
+  Timing { lifetime, advised_lifetime, needed_lifetimes, end }
 }
 
-// Long enough for every phase of the layout.
-pub fn Timing.advised_lifetime(self) -> Period { longest(@needed_lifetimes) }
+// The most that any phase counts for. A brief phase counts for less than it needs, since it's
+// enough that announcements from before it last through it, and then until new ones have spread.
+fn advise_lifetime(phases: [Phase], needs: [Period]) -> Period {
+  require phases.size == needs.size > 0
+
+  last = phases.size - 1
+  var counted = needs[last], advised = needs[last]
+  for index in reverse 0..last {
+    length = phases[index + 1].start - phases[index].start
+    counted = min(needs[index], length + counted)
+    advised = max(advised, counted)
+  }
+
+  advised
+}
 
 // From the start of a phase until every device has to be right. It takes one lifetime for old
 // announcements to expire, and another for new ones to spread.
@@ -50,8 +66,6 @@ pub fn Timing.time_to_confirm(self, phase: Size) -> Millis {
   needed = @needed_lifetimes[phase]
   if @lifetime < needed { needed } else { 0 }
 }
-
-fn longest(lifetimes: [Period]) -> Period { lifetimes.max() else panic("a run has a phase") }
 
 // Allows for the longest path in use, and for one link more.
 fn lifetime_for(hall: Hall, interval: Period) -> Period {

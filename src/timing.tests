@@ -29,21 +29,57 @@ test "the lifetime allows for distance, loss and delay" {
 
 test "a run gets time to settle after its last event, even if its lifetime is too short" {
   short = timing_with("lifetime 7ms; at 1s heal")
-  expect short == Timing { lifetime: 7, needed_lifetimes: [220, 220], end: 1660 }
-  expect short.advised_lifetime() == 220 and short.time_to_settle(1) == 440
+  expect short
+    == Timing { lifetime: 7, advised_lifetime: 220, needed_lifetimes: [220, 220], end: 1660 }
+  expect short.time_to_settle(1) == 440
   long = timing_with("lifetime 1s")
-  expect long == Timing { lifetime: 1000, needed_lifetimes: [220], end: 3000 }
-  expect long.advised_lifetime() == 220 and long.time_to_settle(0) == 2000
+  expect long
+    == Timing { lifetime: 1000, advised_lifetime: 220, needed_lifetimes: [220], end: 3000 }
+  expect long.time_to_settle(0) == 2000
   expect timing_with("end 5ms").end == 5
 }
 
-test "each phase gets the time that it needs, and the advice covers them all" {
+test "each phase gets the time that it needs, though the advice rides out a brief one" {
   timing = timing_with("lifetime 300ms; at 1s loss 50%; at 2s loss 0%")
   expect List.filled_by(3, phase => timing.time_to_settle(phase)) == [600, 8040, 600]
-  expect timing.advised_lifetime() == 4020 and timing.end == 2900
+  expect timing.advised_lifetime == 1220 and timing.end == 2900
+}
+
+// The triangle needs 220ms, or 330ms with a link cut, or 4020ms with `loss 50%`.
+test "the default lifetime rides out a brief phase, whatever makes its need long" {
+  expect lifetime_with("at 1s loss 99%; at 2s loss 0%") == 1000 + 220
+  expect lifetime_with("at 1s delay 2s 3s; at 2s delay 1ms 5ms") == 1000 + 220
+  expect lifetime_with("at 1s late 100% 1h; at 2s late 0% 0s") == 1000 + 220
+  expect lifetime_with("at 1s cut a c; at 1050ms heal") == 50 + 220
+  expect lifetime_with("loss 99%; at 1ms loss 0%") == 1 + 220
+}
+
+test "a phase never counts for more than it needs" {
+  expect lifetime_with("loss 50%; at 3799ms loss 0%") == 4019
+  expect lifetime_with("loss 50%; at 3800ms loss 0%") == 4020
+  expect lifetime_with("loss 50%; at 3801ms loss 0%") == 4020
+}
+
+test "brief phases add up when they come in a row, and not when they're apart" {
+  expect lifetime_with("at 1s loss 99%; at 1300ms heal; at 2s loss 0%") == 300 + 700 + 220
+  expect lifetime_with("at 1s loss 99%; at 2s loss 50%; at 1m loss 0%") == 1000 + 4020
+  expect lifetime_with("loss 99%; at 1s loss 0%; at 5s loss 99%; at 7s loss 0%") == 2000 + 220
+}
+
+test "the last phase counts for all that it needs, however soon the run ends" {
+  expect lifetime_with("at 1s loss 50%; {each("", "end 1s", "end 1001ms", "end 1h")}") == 4020
+}
+
+test "a phase that's ridden out is judged by all that it needs, as if the lifetime had been set" {
+  burst = "at 1s loss 50%; at 2s loss 0%"
+  timing = timing_with(burst)
+  expect timing.time_to_settle(1) == 2 * 4020 and timing.time_to_confirm(1) == 4020
+  expect timing.end == 2000 + 3 * 1220
+  expect timing == timing_with("{burst}; lifetime 1220ms")
 }
 
 test "a lifetime or a run that's too long to represent is refused" {
   expect timing_with("interval 30000y") fails TooLong {}
   expect timing_with("interval 10000y") fails TooLong {}
+  expect timing_with("delay 0s 10000y; at 1s delay 1ms 5ms") fails TooLong {}
 }
