@@ -24,6 +24,11 @@ was wrong after it had had time to settle. If the lifetime is shorter than a pha
 may be right only now and then. So they have to stay right for the lifetime that's needed, and until
 they have, the report says "Right after" and not "Settled after".
 
+A phase that's cut short by the next event doesn't fail the run, but the last line counts those that
+say "Still settling":
+
+    Passed, but 3 of 5 phases were still settling. The run ended at 3m40s.
+
 `--trace` adds every change of reference or path, and `--seed` picks other luck. The exit code is 0 if
 the run ends settled and was never unstable, 1 if not, 2 for bad input, and 3 if the report couldn't
 be written.

@@ -13,8 +13,16 @@ pub fn describe(layout: Layout, timing: Timing, seed: u64, run: Run) -> Text use
   traffic = run.traffic
   text.add("\nMessages: {traffic.sent.with_commas()} sent, {traffic.lost.with_commas()} lost, ")
   text.add("{traffic.repeated.with_commas()} repeated, {traffic.late.with_commas()} late.\n")
-  result = if run.is_success() { "Passed" } else { "FAILED" }
-  text + "{result}. The run ended at {format_time(timing.end)}.\n"
+  text + "{conclusion(run)} The run ended at {format_time(timing.end)}.\n"
+}
+
+fn conclusion(run: Run) -> Text {
+  if not run.is_success() { return "FAILED." }
+  unfinished = run.outcomes.count(outcome => outcome.verdict is :unfinished)
+  if unfinished == 0 { return "Passed." }
+  phases = run.outcomes.size.with_noun("phase", "phases")
+  verb = if unfinished == 1 { "was" } else { "were" }
+  "Passed, but {unfinished.with_commas()} of {phases} {verb} still settling."
 }
 
 fn introduction(layout: Layout, timing: Timing, seed: u64) -> Text {

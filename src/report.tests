@@ -1,6 +1,6 @@
 import ./layout_file
 import ./offers { Clock }
-import ./simulation { Switch, Traffic }
+import ./simulation { Switch, Traffic, Verdict }
 
 // Two segments. Neither the order of the ids nor of the names is the order of the table.
 const layout_text = """
@@ -55,4 +55,34 @@ test "a phase shows what was chosen, segment by segment, and marks whatever is w
     FAILED. The run ended at 2s.
 
     """
+}
+
+// The last line of a report whose phases got these verdicts.
+fn last_line(verdicts: List<Verdict>) -> Text {
+  outcomes = verdicts.map(verdict => {
+    Outcome {
+      start: 0,
+      end: 0,
+      events: [],
+      switches: [],
+      routes: [none],
+      right_routes: [none],
+      verdict,
+    }
+  })
+
+  layout = layout_file.parse("device desk id 1 rank 1\nend 1s")
+  report = describe(layout, Timing.of(layout), 1, Run { outcomes, traffic: Traffic {} })
+  report.lines().last() else panic("a report isn't empty")
+}
+
+test "only a pass counts the phases that were still settling" {
+  expect last_line([:unconfirmed(0, 9), :settled(0)]) == "Passed. The run ended at 1s."
+  expect last_line([:unfinished, :unconfirmed(0, 9), :settled(0)])
+    == "Passed, but 1 of 3 phases was still settling. The run ended at 1s."
+  expect last_line(List.filled(1000, Verdict.unfinished) + [:settled(0)])
+    == "Passed, but 1,000 of 1,001 phases were still settling. The run ended at 1s."
+  expect last_line([:unfinished, :unstable, :settled(0)]) == "FAILED. The run ended at 1s."
+  expect last_line([:unfinished, :unconfirmed(0, 9)]) == "FAILED. The run ended at 1s."
+  expect last_line([:settled(0), :unfinished]) == "FAILED. The run ended at 1s."
 }
