@@ -111,6 +111,11 @@ restarts, given that all timers run at the same rate and boot counts survive a c
 - The phases cover the whole run. It only passes if the last one is settled and none is unstable.
 - A message that arrives is handed over unless its link is cut or its recipient is down.
 
+**Proved of the default lifetime,** for any layout, given its phases and what each needs (src/timing.stet):
+- It's the most that any phase counts for, and it's the one in use unless the layout sets its own.
+- It's as long as each phase needs, or else longer than that phase lasts. The last phase always gets
+  what it needs.
+
 **Checked by the compiler:** reading a layout, timing it, running it and wording the report use no
 clock, file or unseeded random number, so they depend only on the layout and the options.
 
@@ -125,7 +130,7 @@ clock, file or unseeded random number, so they depend only on the layout and the
   long they take.
 - That `--trace` lists every switch. It's compared with looking at each device in every millisecond.
 - Reading layouts, which includes putting devices in order of id.
-- The lifetime that each phase needs, its time to settle, and the default lifetime and end.
+- Dividing a layout into phases, the lifetime that each needs, its time to settle, and the default end.
 - Turning a run into the report's text and the exit code.
 
 A grid of 400 devices takes about 3 seconds to simulate, and one of 2,000 about a minute. Long paths

@@ -20,6 +20,12 @@ pub data Timing {
 pub data TooLong {}
 
 pub fn Timing.of(layout: Layout) -> Timing uses nothing {
+  claim if succeeds {
+    result.lifetime == (layout.lifetime else result.advised_lifetime)
+      and is_most_counted(result.advised_lifetime, layout.phases(), result.needed_lifetimes)
+      and covers_every_phase(result.advised_lifetime, layout.phases(), result.needed_lifetimes)
+  }
+
   phases = layout.phases()
   var hall = Hall(layout), needed_lifetimes = List<Period>()
   for phase in phases {
@@ -43,15 +49,43 @@ pub fn Timing.of(layout: Layout) -> Timing uses nothing {
 fn advise_lifetime(phases: [Phase], needs: [Period]) -> Period {
   require phases.size == needs.size > 0
 
+  claim is_most_counted(result, phases, needs)
+  claim covers_every_phase(result, phases, needs)
+
   last = phases.size - 1
   var counted = needs[last], advised = needs[last]
   for index in reverse 0..last {
-    length = phases[index + 1].start - phases[index].start
+    invariant counted == counts_for(phases, needs, index)
+    invariant every done in index..phases.size { 0 < counts_for(phases, needs, done) <= advised }
+    invariant any done in index..phases.size { advised == counts_for(phases, needs, done) }
+
+    length: Period = phases[index + 1].start - phases[index].start
     counted = min(needs[index], length + counted)
     advised = max(advised, counted)
   }
 
   advised
+}
+
+spec fn counts_for(phases: [Phase], needs: [Period], index: Int) -> Int {
+  require 0 <= index < phases.size == needs.size
+
+  if index == phases.size - 1 { return needs[index] }
+  length = phases[index + 1].start - phases[index].start
+  min(needs[index], length + counts_for(phases, needs, index + 1))
+}
+
+spec fn is_most_counted(lifetime: Int, phases: [Phase], needs: [Period]) -> Bool {
+  phases.size == needs.size
+    and every i in 0..phases.size { lifetime >= counts_for(phases, needs, i) }
+    and any i in 0..phases.size { lifetime == counts_for(phases, needs, i) }
+}
+
+// Whether each phase either gets what it needs, or gives way to another in less than a lifetime.
+spec fn covers_every_phase(lifetime: Int, phases: [Phase], needs: [Period]) -> Bool {
+  phases.size == needs.size and every i, need in needs {
+    lifetime >= need or (i + 1 < phases.size and lifetime > phases[i + 1].start - phases[i].start)
+  }
 }
 
 // From the start of a phase until every device has to be right. It takes one lifetime for old
