@@ -116,6 +116,9 @@ restarts, given that all timers run at the same rate and boot counts survive a c
 - It's as long as each phase needs, or else longer than that phase lasts. The last phase always gets
   what it needs.
 
+**Proved of the report** (src/report.stet): its last line says a plain "Passed." exactly when the run
+passed and no phase was still settling, and "FAILED." exactly when it didn't pass.
+
 **Checked by the compiler:** reading a layout, timing it, running it and wording the report use no
 clock, file or unseeded random number, so they depend only on the layout and the options.
 
@@ -131,7 +134,7 @@ clock, file or unseeded random number, so they depend only on the layout and the
 - That `--trace` lists every switch. It's compared with looking at each device in every millisecond.
 - Reading layouts, which includes putting devices in order of id.
 - Dividing a layout into phases, the lifetime that each needs, its time to settle, and the default end.
-- Turning a run into the report's text and the exit code.
+- The exit code and the rest of the report's text, including the warning and the last line's counts.
 
 A grid of 400 devices takes about 3 seconds to simulate, and one of 2,000 about a minute. Long paths
 cost the most: a chain of 300 with 5% loss takes about half a minute.

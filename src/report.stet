@@ -7,6 +7,8 @@ import ./simulation { Outcome, Run }
 import ./timing { Timing }
 
 pub fn describe(layout: Layout, timing: Timing, seed: u64, run: Run) -> Text uses nothing {
+  claim result.ends_with("\n{conclusion(run)} The run ended at {format_time(timing.end)}.\n")
+
   var text = introduction(layout, timing, seed)
   for outcome in run.outcomes { text.add("\n{describe_phase(outcome, layout.members)}") }
 
@@ -17,6 +19,10 @@ pub fn describe(layout: Layout, timing: Timing, seed: u64, run: Run) -> Text use
 }
 
 fn conclusion(run: Run) -> Text {
+  claim (result == "FAILED.") == not run.is_success()
+  claim (result == "Passed.")
+    == (run.is_success() and every outcome in run.outcomes { outcome.verdict != :unfinished })
+
   if not run.is_success() { return "FAILED." }
   unfinished = run.outcomes.count(outcome => outcome.verdict is :unfinished)
   if unfinished == 0 { return "Passed." }
