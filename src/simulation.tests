@@ -210,6 +210,18 @@ test "with a lifetime that's set, trouble that's over doesn't make the run longe
     == Timing.of(layout_of("{last}; loss 100%")).end
 }
 
+// The ring needs 330ms once the burst is over.
+test "a burst of trouble slows a later failover by no more than the burst lasted" (seed: u64) {
+  var rng = random.new(seed)
+  (start, length) = (rng.below(2000), rng.between(1, 3000))
+  calm = ["loss 0%", "delay 1ms 5ms", "late 0% 0s", "heal"]
+    .map(change => "at {start + length}ms {change}")
+    .join("; ")
+  result = run_ring("{draw_conditions(edit rng, start)}; {calm}; at 10s crash desk", seed)
+  expect result.is_success()
+  expect result.outcomes.last()?.verdict is some(:settled(after)) and after <= length + 330
+}
+
 test "changes at one time apply in the order that they're written" {
   expect run_ring("at 5s crash desk; at 5s restart desk").outcomes[1].references() == [0, 0, 0, 0]
   expect run_ring("at 5s restart desk; at 5s crash desk").outcomes[1].references()
