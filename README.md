@@ -79,6 +79,16 @@ default is the most that any counts for. So a second of `loss 99%` takes the sam
 
 Set a shorter lifetime to try a quicker failover. The report then warns of it, and advises the default.
 
+## Limits
+Anyone who puts these rules in real devices has to meet two limits, which the simulation takes as given:
+- **Timers run at one rate.** They may disagree on the time, but drift stretches deadlines, by more the
+  longer it is since a neighbor was heard. After an hour apart, 100ppm adds 360ms to an announcement.
+- **Boot counts survive a crash.** A device that lost its count after an hour's running could be handed
+  announcements that last an hour.
+
+With a long enough lifetime, being right until a phase ends counts as settled, however briefly. So an
+`end` less than one lifetime after the last event can miss a message that's still on its way.
+
 ## What's proved and what's tested
 The proofs cover calls that return. They don't rule out a panic, or a run that never ends.
 
