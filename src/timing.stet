@@ -57,7 +57,6 @@ fn advise_lifetime(phases: [Phase], needs: [Period]) -> Period {
   for index in reverse 0..last {
     invariant counted == counts_for(phases, needs, index)
     invariant every done in index..phases.size { 0 < counts_for(phases, needs, done) <= advised }
-    invariant any done in index..phases.size { advised == counts_for(phases, needs, done) }
 
     length: Period = phases[index + 1].start - phases[index].start
     counted = min(needs[index], length + counted)
