@@ -146,5 +146,5 @@ clock, file or unseeded random number, so they depend only on the layout and the
 - Dividing a layout into phases, the lifetime that each needs, its time to settle, and the default end.
 - The exit code and the rest of the report's text, including the warning and the last line's counts.
 
-A grid of 400 devices takes about 3 seconds to simulate, and one of 2,000 about a minute. Long paths
-cost the most: a chain of 300 with 5% loss takes about half a minute.
+A grid of 400 devices takes about 3 seconds to simulate, and one of 2,000 with 5% loss and a crash about
+three minutes. Long paths cost the most: a chain of 300 with 5% loss takes about half a minute.
