@@ -16,6 +16,11 @@ None.
 8. A plain "Passed." never ends a report in which a phase was still settling.
 9. Devices' choices and phases' verdicts go by the lifetime in use and by what each phase needs in
    full. Riding out a phase changes only the default and advised lifetime.
+10. A survey tries every single fault exactly once. It misses no single point of failure, and names
+    none falsely.
+11. Each row of a survey has the times and counts of an ordinary run of that trial, whatever other
+    trials were run.
+12. The survey's rules have no bearing on a run without `--survey`.
 
 ## Other rules that a user would notice
 - All devices share one interval and one lifetime, and a device's rank doesn't change during a run.
@@ -44,3 +49,14 @@ None.
   With a shorter one, devices have to stay right for the one that's needed, which can miss a rare lapse.
 - An earlier phase that's cut short doesn't fail a run, which still exits with 0. The last line counts
   the phases that say "Still settling", out of all of them, and not those that say "Right after".
+- A survey checks later events and `end` as any run does, so a mistake in one is still bad input. After
+  that they count for nothing, even if one would need too long a lifetime. An `end` alone doesn't bring
+  the line "Events after 0s are left out."
+- A survey is refused if the hall needs too long a lifetime, at power on or with any one fault, or if
+  three steps are longer than the longest time that can be written. That holds even with no faults.
+- A survey's `reference` and `stranded` come from the wiring, so an unstable row gives what devices
+  should have chosen. Devices that were in another segment at power on are never stranded.
+- A survey's `switched` counts devices in any segment. With too short a lifetime, that includes those
+  that would have lost their reference without the fault.
+- A survey's "Power on" line is the first phase of every trial, which lasts one step. It's run even if
+  there are no faults.
