@@ -341,6 +341,7 @@ spec fn has_spread(
     }
 }
 
-fn Hall.can_reach(self, from: Id, to: Id) -> Bool {
+// Whether a message that `from` sends to its neighbor `to` has any chance of arriving.
+pub fn Hall.can_reach(self, from: Id, to: Id) -> Bool {
   @is_up[to] and not @is_cut(from, to) and @conditions.loss < 1.0
 }
