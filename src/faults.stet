@@ -1,7 +1,7 @@
 // The single faults that a hall can have, and what each does to its wiring.
 import ./hall { Hall }
 import ./layout { Change, Link }
-import ./offers { Id }
+import ./offers { Clock, Id }
 
 pub type Fault = crash(Id) | cut(Link)
 
@@ -32,3 +32,48 @@ pub fn single_faults(hall: Hall) -> List<Fault> {
 
   faults.keys()
 }
+
+// The devices that a fault names, lowest first.
+pub fn Fault.devices(self) -> List<Id> {
+  match self {
+    :crash(id) => [id]
+    :cut(link) => [link.low, link.high]
+  }
+}
+
+pub fn Fault.applied_to(self, take hall: Hall) -> Hall {
+  hall.apply(@change())
+  hall
+}
+
+// A fault may break its own segment into pieces. The main piece has the most running devices, or
+// among equals the best clock.
+pub data Damage {
+  reference: Clock?,   // The main piece's best clock, or none if nothing's left of the segment.
+  stranded: List<Id>,  // The running devices in the other pieces, in order.
+}
+
+pub fn Damage.of(hall: Hall, fault: Fault) -> Damage {
+  // Running devices are in one segment, or one piece, just if they have the same reference.
+  before = references(hall)
+  after = references(fault.applied_to(hall))
+  segment = before[fault.devices()[0]]
+  ids = List.filled_by(before.size, id => Id(id))
+  survivors = ids.filter(id => before[id] == segment and after[id] is not none)
+
+  pieces = survivors.filter_map(id => after[id])
+  reference = main_piece(pieces)
+  Damage { reference, stranded: survivors.filter(id => after[id] != reference) }
+}
+
+// Each device's rightful reference, or none for a device that's down.
+fn references(hall: Hall) -> List<Clock?> { hall.right_routes().map(route => route?.clock) }
+
+// Given the reference of each device, picks the commonest, or among equals the best.
+fn main_piece(pieces: [Clock]) -> Clock? {
+  Set.of(pieces)
+    .keys()
+    .min_by(clock => (-pieces.count(other => other == clock), clock.rank, clock.id))
+}
+
+pub fn Damage.is_single_point(self) -> Bool { not @stranded.is_empty() }

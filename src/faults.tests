@@ -43,3 +43,26 @@ test faults_after {
   "loss 99.9%"         => "a ab ac b bc c cd d de e"
   "loss 100%; crash e" => "a b c d"
 }
+
+// Gives the main piece's reference, and then the stranded devices.
+fn damage_by(changes: Str, fault: Fault) -> Text {
+  damage = Damage.of(hall_after(changes), fault)
+  reference = damage.reference.map(clock => name(clock.id)) else "-"
+  "{reference}/{damage.stranded.map(id => name(id)).join("")}"
+}
+
+fn cut(a: Id, b: Id) -> Fault { :cut(Link.between(a, b)) }
+
+test damage_by {
+  "", cut(0, 1)                          => "e/"
+  "", :crash(4)                          => "d/"
+  "", cut(2, 3)                          => "a/de"
+  "", :crash(3)                          => "a/e"
+  "", :crash(2)                          => "e/ab"
+  "crash e; crash a; crash b", cut(2, 3) => "d/c"
+  "crash d; cut a b", :crash(2)          => "a/b"
+  "cut c d", :crash(0)                   => "b/"
+  "cut c d", cut(3, 4)                   => "e/d"
+  "crash d", :crash(4)                   => "-/"
+  "loss 100%", :crash(2)                 => "-/"
+}
