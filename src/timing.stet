@@ -101,7 +101,7 @@ pub fn Timing.time_to_confirm(self, phase: Size) -> Millis {
 }
 
 // Allows for the longest path in use, and for one link more.
-fn lifetime_for(hall: Hall, interval: Period) -> Period {
+pub fn lifetime_for(hall: Hall, interval: Period) -> Period {
   var farthest = 0
   for right in hall.right_routes() {
     if right is some(route) { farthest = max(farthest, route.links) }

@@ -1,0 +1,54 @@
+import ./layout_file
+
+// It needs 220ms while it's healthy, and 330ms with a link to a cut.
+const triangle = """
+  device a id 1 rank 1
+  device b id 2 rank 2
+  device c id 3 rank 3
+  link a b
+  link b c
+  link c a
+  """
+
+fn triangle_with(lines: Str) -> Layout {
+  layout_file.parse("{triangle}\n{lines.replace("; ", "\n")}")
+}
+
+fn schedule_with(lines: Str) -> Schedule {
+  layout = triangle_with(lines)
+  Schedule.of(layout, hall_at_power_on(layout))
+}
+
+test "the advised lifetime allows for the worst single fault" {
+  expect schedule_with("")
+    == Schedule { lifetime: 330, advised_lifetime: 330, fault_at: 990, repair_at: 1980, end: 2970 }
+}
+
+test "the advised lifetime allows for power on, though every fault needs less" {
+  expect schedule_with("cut a c").advised_lifetime == 330
+  expect schedule_with("crash c").advised_lifetime == 220
+}
+
+test "a step is three times the longer of the lifetime that's set and the advised one" {
+  expect schedule_with("lifetime 7ms")
+    == Schedule { lifetime: 7, advised_lifetime: 330, fault_at: 990, repair_at: 1980, end: 2970 }
+  expect schedule_with("lifetime 1s") == Schedule {
+    lifetime: 1000,
+    advised_lifetime: 330,
+    fault_at: 3000,
+    repair_at: 6000,
+    end: 9000,
+  }
+}
+
+test "changes at 0s count, and later ones and the end don't" {
+  expect schedule_with("at 0s loss 50%").lifetime == 3 * (20 * 100 + 2 * 5)
+  expect schedule_with(each("at 1ms loss 50%", "at 1s delay 0s 30000y", "end 1ms"))
+    == schedule_with("")
+}
+
+test "a need or a trial that's too long to represent is refused" {
+  expect schedule_with("interval 15000y; lifetime 1s") fails TooLong {}
+  expect schedule_with("lifetime 5000y") fails TooLong {}
+  expect schedule_with("lifetime 4000y").end == 9 * schedule_with("lifetime 4000y").lifetime
+}
