@@ -1,8 +1,10 @@
 // Tries each single fault of a hall, and its repair, in a run of its own.
-import ./faults { single_faults }
+import ./faults { Damage, Fault, single_faults }
 import ./hall { Hall }
 import ./layout { Event, Layout, Period, Time }
-import ./timing { TooLong, lifetime_for }
+import ./offers { Id }
+import ./simulation { Outcome, Run, Verdict }
+import ./timing { Timing, TooLong, lifetime_for }
 
 // What all of a survey's trials share.
 pub data Schedule {
@@ -11,6 +13,80 @@ pub data Schedule {
   fault_at: Time,
   repair_at: Time,
   end: Time,
+}
+
+// How one phase of a trial went, and how many devices changed reference in it.
+pub data Response { verdict: Verdict, switched: Size }
+
+pub data Trial { fault: Fault, damage: Damage, to_fault: Response, to_repair: Response }
+
+pub data Survey {
+  schedule: Schedule,
+  power_on: Verdict,
+  trials: List<Trial>,  // The worst comes first.
+}
+
+pub fn Trial.is_stable(self) -> Bool {
+  @to_fault.verdict is :settled(_) and @to_repair.verdict is :settled(_)
+}
+
+// Stranding alone fails nothing.
+pub fn Survey.is_success(self) -> Bool {
+  @power_on is :settled(_) and @trials.all(trial => trial.is_stable())
+}
+
+pub fn Survey.of(layout: Layout, seed: u64) -> Survey uses nothing {
+  hall = hall_at_power_on(layout)
+  schedule = Schedule.of(layout, hall)
+
+  // Every trial begins like this, but there may be no trials.
+  start = Layout {
+    ..layout,
+    events: power_on_events(layout),
+    lifetime: schedule.lifetime,
+    end: schedule.fault_at,
+  }
+
+  power_on = run_traced(start, seed).outcomes[0].verdict
+  trials = single_faults(hall).map(fault => Trial.of(start, hall, schedule, seed, fault))
+  Survey { schedule, power_on, trials: trials.sorted_by(trial => trial.key()) }
+}
+
+// The lower key is listed first.
+fn Trial.key(self) -> (Bool, Int, Int, Bool, List<Id>) {
+  (@is_stable(), -@to_fault.switched, -@damage.stranded.size, @fault is :cut(_), @fault.devices())
+}
+
+fn Trial.of(start: Layout, hall: Hall, schedule: Schedule, seed: u64, fault: Fault) -> Trial {
+  outcomes = run_traced(trial_layout(start, schedule, fault), seed).outcomes
+  Trial {
+    fault,
+    damage: Damage.of(hall, fault),
+    to_fault: Response.of(outcomes[0], outcomes[1], fault),
+    to_repair: Response.of(outcomes[1], outcomes[2], fault),
+  }
+}
+
+// Nobody wrote these events, and no report shows them, so they have no words.
+fn trial_layout(start: Layout, schedule: Schedule, fault: Fault) -> Layout {
+  events: List<Event> = [
+    Event { at: schedule.fault_at, change: fault.change(), words: "" },
+    Event { at: schedule.repair_at, change: fault.repair(), words: "" },
+  ]
+  Layout { ..start, events: start.events + events, end: schedule.end }
+}
+
+fn run_traced(layout: Layout, seed: u64) -> Run {
+  simulation.run(layout, Timing.of(layout), seed, is_traced: true)
+}
+
+// A device has changed reference if it ever had another than it ended the previous phase with.
+fn Response.of(previous: Outcome, outcome: Outcome, fault: Fault) -> Response {
+  changes = outcome.switches.filter(switch => {
+    fault != :crash(switch.device) and switch.route?.clock != previous.routes[switch.device]?.clock
+  })
+
+  Response { verdict: outcome.verdict, switched: Set.of(changes.map(switch => switch.device)).size }
 }
 
 fn Schedule.of(layout: Layout, hall: Hall) -> Schedule {

@@ -1,3 +1,4 @@
+import ./layout { Link }
 import ./layout_file
 
 // It needs 220ms while it's healthy, and 330ms with a link to a cut.
@@ -51,4 +52,39 @@ test "a need or a trial that's too long to represent is refused" {
   expect schedule_with("interval 15000y; lifetime 1s") fails TooLong {}
   expect schedule_with("lifetime 5000y") fails TooLong {}
   expect schedule_with("lifetime 4000y").end == 9 * schedule_with("lifetime 4000y").lifetime
+}
+
+fn trial_of(fault: Fault, lines: Str, seed: u64) -> Trial {
+  Survey.of(triangle_with(lines), seed).trials.first_where(trial => trial.fault == fault)
+    else panic("the fault wasn't tried")
+}
+
+fn Trial.counts(self) -> (Int, Int) { (@to_fault.switched, @to_repair.switched) }
+
+test "neither a change of path nor the device that's crashed counts as switched" (seed: u64) {
+  expect trial_of(:cut(Link.between(0, 2)), "", seed).counts() == (0, 0)
+  expect trial_of(:crash(2), "", seed).counts() == (0, 0)
+  expect trial_of(:crash(0), "", seed).counts() == (2, 2)
+}
+
+test "a device that keeps losing its reference and coming back counts once" {
+  trial = trial_of(:crash(2), "lifetime 60ms", 1)
+  expect trial.counts() == (1, 1) and not trial.is_stable()
+}
+
+test "stranding alone doesn't fail a survey" (seed: u64) {
+  survey = Survey.of(triangle_with("cut a c"), seed)
+  expect survey.is_success() and survey.trials.count(trial => trial.damage.is_single_point()) == 3
+}
+
+test "any one unstable phase fails a survey" {
+  var survey = Survey.of(triangle_with(""), 1)
+  expect survey.is_success()
+  match each(0..3) {
+    0 => survey.power_on = :unstable
+    1 => survey.trials[4].to_fault.verdict = :unstable
+    else => survey.trials[4].to_repair.verdict = :unstable
+  }
+
+  expect not survey.is_success()
 }
