@@ -1,12 +1,15 @@
-// refclock LAYOUT [--seed N] [--trace]
+// refclock LAYOUT [--seed N] [--trace | --survey]
 //
-// Reads a layout, simulates it and prints what each device chose.
+// Reads a layout, simulates it and prints what each device chose, or how it fares under each single
+// fault.
 import cli
 import io
 import system
+import ./layout { Layout }
 import ./layout_file
 import ./report
 import ./simulation
+import ./survey { Survey }
 import ./timing { Timing }
 
 // Simulates how networked audio devices choose one reference clock.
@@ -14,7 +17,8 @@ data Options {
   layout: cli.FileOrDash,  // the layout's file, or - for standard input
   seed: u64 = 1,           // picks which messages are lost, delayed and repeated
   trace: Bool,             // list every change of reference or path
-}
+  survey: Bool,            // try each single fault and its repair, and print one table
+} where not (trace and survey), "--survey can't be used with --trace"
 
 Options is cli.Cli { layout as "LAYOUT", seed as "--seed N" }
 
@@ -41,14 +45,30 @@ fn main() -> u8 {
     return report_error(:bad_input, "{place}{e.message}")
   }
 
-  timing = Timing.of(layout) catch _ {
+  findings = simulate_layout(layout, options) catch _ {
     return report_error(:bad_input, "the run would be too long to simulate")
   }
 
-  run = simulation.run(layout, timing, options.seed, is_traced: options.trace)
-  io.write_stdout(report.describe(layout, timing, options.seed, run)) catch e {
+  io.write_stdout(findings.report) catch e {
     return report_error(:lost_output, "the report is incomplete: {e}")
   }
 
-  if run.is_success() { Exit.passed.code } else { Exit.failed.code }
+  if findings.is_success { Exit.passed.code } else { Exit.failed.code }
+}
+
+data Findings { report: Text, is_success: Bool }
+
+fn simulate_layout(layout: Layout, options: Options) -> Findings {
+  seed = options.seed
+  if options.survey {
+    survey = Survey.of(layout, seed)
+    return Findings {
+      report: report.describe_survey(layout, seed, survey),
+      is_success: survey.is_success(),
+    }
+  }
+
+  timing = Timing.of(layout)
+  run = simulation.run(layout, timing, seed, is_traced: options.trace)
+  Findings { report: report.describe(layout, timing, seed, run), is_success: run.is_success() }
 }

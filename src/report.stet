@@ -1,15 +1,19 @@
-// Words a run for the technician.
+// Words a run or a survey for the technician.
 import time
 import unicode
+import ./faults { Fault }
 import ./layout { Layout, Member }
 import ./offers { Id, Millis, Route }
-import ./simulation { Outcome, Run }
+import ./simulation { Outcome, Run, Verdict }
+import ./survey { Survey, Trial }
 import ./timing { Timing }
+
+const max_stranded_named = 5
 
 pub fn describe(layout: Layout, timing: Timing, seed: u64, run: Run) -> Text uses nothing {
   claim result.ends_with("\n{conclusion(run)} The run ended at {format_time(timing.end)}.\n")
 
-  var text = introduction(layout, timing, seed)
+  var text = introduction(layout, timing.lifetime, timing.advised_lifetime, seed)
   for outcome in run.outcomes { text.add("\n{describe_phase(outcome, layout.members)}") }
 
   traffic = run.traffic
@@ -31,14 +35,14 @@ fn conclusion(run: Run) -> Text {
   "Passed, but {unfinished.with_commas()} of {phases} {verb} still settling."
 }
 
-fn introduction(layout: Layout, timing: Timing, seed: u64) -> Text {
+fn introduction(layout: Layout, lifetime: Millis, advised_lifetime: Millis, seed: u64) -> Text {
   devices = layout.members.size.with_noun("device", "devices")
   links = layout.links.size.with_noun("link", "links")
   var text = "{devices} and {links}, with seed {seed}.\n"
   text.add("Devices announce every {format_time(layout.interval)}, ")
-  text.add("and an announcement lasts {format_time(timing.lifetime)}.\n")
-  if timing.lifetime < timing.advised_lifetime {
-    advised = format_time(timing.advised_lifetime)
+  text.add("and an announcement lasts {format_time(lifetime)}.\n")
+  if lifetime < advised_lifetime {
+    advised = format_time(advised_lifetime)
     text.add("That may be too short for this layout. A lifetime of {advised} is advised.\n")
   }
 
@@ -96,6 +100,68 @@ fn describe_route(chosen: Route?, members: [Member]) -> Text {
   if route.links == 0 { return "uses its own clock" }
   distance = route.links.with_noun("link", "links")
   "follows {members[route.clock.id].name} via {members[route.via].name}, {distance} away"
+}
+
+pub fn describe_survey(layout: Layout, seed: u64, survey: Survey) -> Text uses nothing {
+  schedule = survey.schedule
+  var text = introduction(layout, schedule.lifetime, schedule.advised_lifetime, seed)
+  if layout.events.any(event => event.at > 0) { text.add("Events after 0s are left out.\n") }
+  text.add("Each trial has its fault at {format_time(schedule.fault_at)}, ")
+  text.add("its repair at {format_time(schedule.repair_at)} ")
+  text.add("and its end at {format_time(schedule.end)}.\n")
+  text.add(match survey.power_on {
+    :settled(after) => "Power on: settled after {format_time(after)}.\n\n"
+    else => "Power on: NOT STABLE.\n\n"
+  })
+
+  for line in trial_table(survey.trials, layout.members).lines() { text.add("  {line}\n") }
+  text + "\n{survey_conclusion(survey)}\n"
+}
+
+fn survey_conclusion(survey: Survey) -> Text {
+  verdict = if survey.is_success() { "Passed." } else { "FAILED." }
+  tried = survey.trials.size.with_commas()
+  single_points = survey.trials.count(trial => trial.damage.is_single_point()).with_commas()
+  "{verdict} Faults tried: {tried}. Single points of failure: {single_points}."
+}
+
+fn trial_table(trials: [Trial], members: [Member]) -> Text {
+  var rows: List<List<Text>> = [
+    ["fault", "reference", "settled", "switched", "repaired", "switched", "stranded"],
+  ]
+  for trial in trials {
+    rows.push([
+      describe_fault(trial.fault, members),
+      trial.damage.reference.map(clock => members[clock.id].name) else "-",
+      settling_time(trial.to_fault.verdict),
+      trial.to_fault.switched.with_commas(),
+      settling_time(trial.to_repair.verdict),
+      trial.to_repair.switched.with_commas(),
+      describe_stranded(trial.damage.stranded, members),
+    ])
+  }
+
+  unicode.format_table(rows, [:left, :left, :left, :right, :left, :right, :left])
+}
+
+// In a layout's words, so that the trial can be replayed.
+fn describe_fault(fault: Fault, members: [Member]) -> Text {
+  match fault {
+    :crash(id) => "crash {members[id].name}"
+    :cut(link) => "cut {members[link.low].name} {members[link.high].name}"
+  }
+}
+
+// A trial's phases are long enough that each ends either settled or unstable.
+fn settling_time(verdict: Verdict) -> Text {
+  if verdict is :settled(after) { format_time(after) } else { "NOT STABLE" }
+}
+
+fn describe_stranded(ids: [Id], members: [Member]) -> Text {
+  if ids.is_empty() { return "-" }
+  names = ids.first_items(max_stranded_named).map(id => members[id].name).join(", ")
+  others = ids.size - max_stranded_named
+  if others > 0 { "{names} and {others.with_commas()} more" } else { names }
 }
 
 fn format_time(millis: Millis) -> Text { time.format_duration(Duration.from_ms(millis)) }

@@ -92,7 +92,8 @@ fn Response.of(previous: Outcome, outcome: Outcome, fault: Fault) -> Response {
 fn Schedule.of(layout: Layout, hall: Hall) -> Schedule {
   var advised_lifetime = lifetime_for(hall, layout.interval)
   for fault in single_faults(hall) {
-    advised_lifetime = max(advised_lifetime, lifetime_for(fault.applied_to(hall), layout.interval))
+    advised_lifetime =
+      max(advised_lifetime, lifetime_for(fault.applied_to(copy hall), layout.interval))
   }
 
   lifetime = layout.lifetime else advised_lifetime
