@@ -1,7 +1,6 @@
 // refclock LAYOUT [--seed N] [--trace | --survey]
 //
-// Reads a layout, simulates it and prints what each device chose, or how it fares under each single
-// fault.
+// Reads a layout, simulates it and prints what each device chose, or a survey of its single faults.
 import cli
 import io
 import system

@@ -1,7 +1,10 @@
 // Compares where simulated devices end up with a slow model that's written from the spec's words.
 import random
+import ./faults { Fault }
+import ./layout { Link }
 import ./layout_file
 import ./simulation { Outcome }
+import ./survey { Response, Survey }
 import ./timing { Timing }
 
 const unreachable = 1000
@@ -113,9 +116,9 @@ fn all_pairs(count: Size) -> List<(Int, Int)> {
   pairs
 }
 
-fn run_text(text: Str, seed: u64) -> simulation.Run {
+fn run_text(text: Str, seed: u64, is_traced: Bool = false) -> simulation.Run {
   layout = layout_file.parse(text)
-  simulation.run(layout, Timing.of(layout), seed)
+  simulation.run(layout, Timing.of(layout), seed, is_traced: is_traced)
 }
 
 test "every wiring of four devices settles, before and after any one of them crashes" {
@@ -184,4 +187,121 @@ test "a long chain settles, on links that are as slow as they can be" {
   model = Model(List.filled(40, 1), List.filled_by(39, id => (id, id + 1)))
   run = run_text("{model.layout_text()}delay 100ms 100ms", 1)
   model.expect_settled(run.outcomes[0])
+}
+
+// A fault and its repair in a layout's words, the devices that it names, and the hall that it
+// leaves.
+data Mishap { fault: Fault, words: Text, repair: Text, named: List<Int>, after: Model }
+
+fn Model.mishaps(self) -> List<Mishap> {
+  var mishaps = List<Mishap>()
+  for id, is_up in @is_up {
+    var after = self
+    after.is_up[id] = false
+    (words, repair) = ("crash d{id}", "restart d{id}")
+    if is_up {
+      mishaps.push(Mishap { fault: :crash(id), words, repair, named: [id], after })
+    }
+  }
+
+  for index, (high, low) in @wires {
+    if @is_cut[index] or not @is_up[low] or not @is_up[high] { continue }
+    var after = self
+    after.is_cut[index] = true
+    (words, repair) = ("cut d{low} d{high}", "mend d{low} d{high}")
+    mishaps.push(Mishap {
+      fault: :cut(Link { low, high }),
+      words,
+      repair,
+      named: [low, high],
+      after,
+    })
+  }
+
+  mishaps
+}
+
+// The main piece's best clock, and the devices that are stranded.
+fn Model.damage_by(self, mishap: Mishap) -> (Int?, List<Int>) {
+  (before, after) = (@distances(), mishap.after.distances())
+  left = List
+    .filled_by(@ranks.size, id => id)
+    .filter(id => mishap.after.is_up[id] and before[mishap.named[0]][id] < unreachable)
+  var best: Int? = none, most = 0
+  for id in left.sorted_by(id => (@ranks[id], id)) {
+    size = left.count(other => after[id][other] < unreachable)
+    if size > most {
+      best = id
+      most = size
+    }
+  }
+
+  (best, left.filter(id => best is some(main) and after[main][id] == unreachable))
+}
+
+// Reads through a run's whole trace, and gives each phase's verdict and count of switched devices.
+fn responses(run: simulation.Run, mishap: Mishap) -> List<Response> {
+  var references = Map<Int, Int>(), found = List<Response>()
+  for outcome in run.outcomes {
+    var switched = Set<Int>()
+    for switch in outcome.switches {
+      reference = switch.route?.clock.id else -1
+      is_victim = mishap.named == [switch.device]
+      if references.get(switch.device) != reference and not is_victim {
+        switched.add(switch.device)
+      }
+
+      references[switch.device] = reference
+    }
+
+    found.push(Response { verdict: outcome.verdict, switched: switched.size })
+  }
+
+  found
+}
+
+test "a survey of a random layout matches the model, and each row matches its replay" (seed: u64) {
+  set_time_limit(120s)
+  var rng = random.new(seed)
+  count = rng.between(1, 6)
+  var model =
+    Model(List.filled_by(count, _ => rng.below(3)), all_pairs(count).filter(_ => rng.chance(0.5)))
+  var text = "{model.layout_text()}loss {rng.below(2)}%\nrepeat 10%\nlate 1% 1s\n"
+  for _ in 0..rng.below(3) { text.add("{model.disturb(edit rng)}\n") }
+
+  mishaps = model.mishaps()
+  var advised = Timing.of(layout_file.parse(text)).lifetime
+  for mishap in mishaps {
+    advised = max(advised, Timing.of(layout_file.parse(text + mishap.words)).lifetime)
+  }
+
+  own = if rng.chance(0.5) { rng.between(1, advised + 100) } else { advised }
+  setting = if own == advised { "" } else { "lifetime {own}ms\n" }
+  survey = Survey.of(layout_file.parse("{text}{setting}at 50ms crash d0\nend 60ms"), seed)
+  expect survey.schedule.advised_lifetime == advised and survey.schedule.lifetime == own
+  expect survey.trials.size == mishaps.size
+  expect survey.is_success() or own < advised
+
+  step = 3 * max(own, advised)
+  var places = List<((Bool, Int, Int, Int, List<Int>), Fault)>()
+  for mishap in mishaps {
+    trial =
+      survey.trials.first_where(trial => trial.fault == mishap.fault) else panic("it's missed")
+    (reference, stranded) = model.damage_by(mishap)
+    expect trial.damage.reference?.id == reference
+    expect trial.damage.stranded.map(id => Int(id)) == stranded
+
+    events = "at {step}ms {mishap.words}\nat {2 * step}ms {mishap.repair}\nend {3 * step}ms"
+    replay = responses(run_text("{text}lifetime {own}ms\n{events}", seed, is_traced: true), mishap)
+    expect replay[0].verdict == survey.power_on
+    expect replay[1] == trial.to_fault and replay[2] == trial.to_repair
+    expect replay.all(response => response.verdict is :settled(_) | :unstable)
+
+    is_stable = replay[1..].all(response => response.verdict != :unstable)
+    place = (is_stable, -replay[1].switched, -stranded.size, Int(mishap.named.size), mishap.named)
+    places.push((place, mishap.fault))
+  }
+
+  expect survey.trials.map(trial => trial.fault)
+    == places.sorted_by(place => place.0).map(place => place.1)
 }
