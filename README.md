@@ -6,6 +6,7 @@ on a simulated network that loses, delays and repeats messages, splits apart and
     stet build -o tmp/refclock
     tmp/refclock examples/hall.layout
     tmp/refclock examples/hall.layout --seed 7 --trace
+    tmp/refclock examples/hall.layout --survey
 
 The report has a part for power on and one for each later time at which something happens:
 
@@ -54,6 +55,59 @@ Times are whole milliseconds, written as `250ms`, `1.5s` or `2m`.
 | `loss 5%`, `repeat 2%` | How many messages are lost, or arrive twice. None by default. |
 | `delay 1ms 5ms` | The least and most time that a message takes. This is the default. |
 | `late 1% 20s` | How many messages are held up, and for how long at most. None by default. |
+
+## Surveys
+`--survey` finds which one device or cable can stop the show. It takes the hall as it is at power on,
+and leaves out later events and `end`. It crashes and restarts each running device, and cuts and mends
+each link that can carry messages, each in a run of its own. For examples/hall.layout it prints:
+
+    6 devices and 6 links, with seed 1.
+    Devices announce every 100ms, and an announcement lasts 2.55s.
+    Events after 0s are left out.
+    Each trial has its fault at 7.65s, its repair at 15.3s and its end at 22.95s.
+    Power on: settled after 359ms.
+
+      fault                   reference  settled  switched  repaired  switched  stranded
+      cut master desk         desk       2.469s          5  261ms            5  master
+      crash master            desk       2.469s          5  259ms            5  -
+      crash desk              stagebox   2.45s           4  2.758s           4  master
+      crash stagebox          master     2.454s          1  2.662s           1  monitors
+      cut stagebox monitors   master     2.454s          1  59ms             1  monitors
+      crash left-amp          master     2.357s          0  2.643s           0  -
+      crash right-amp         master     0s              0  2.556s           0  -
+      crash monitors          master     0s              0  2.561s           0  -
+      cut desk left-amp       master     2.362s          0  143ms            0  -
+      cut desk right-amp      master     2.363s          0  57ms             0  -
+      cut stagebox left-amp   master     2.357s          0  40ms             0  -
+      cut stagebox right-amp  master     0s              0  0s               0  -
+
+    Passed. Faults tried: 12. Single points of failure: 4.
+
+| Column | Meaning |
+|-|-|
+| `reference` | A fault may break its segment into pieces. This is the best clock of the main piece, which has the most running devices, or among equals the best clock. It's `-` if nothing's left. |
+| `settled`, `repaired` | How long devices took to settle after the fault and after its repair, or `NOT STABLE`. |
+| `switched` | How many devices changed reference in that phase, even if they came back. A change of path doesn't count, nor does the device that's crashed or restarted. |
+| `stranded` | The running devices in the other pieces. A fault that strands any is a single point of failure. |
+
+Unstable rows come first, and then those with the most switched by the fault, and the most stranded.
+A survey fails, and exits with 1, if any phase is unstable, power on included. Stranding alone fails
+nothing. `--survey` can't be used with `--trace`.
+
+All trials use one lifetime. The advised one is the most that the hall needs at power on or with any one
+fault, and it's used unless the layout sets its own. The fault, the repair and the end come a step
+apart, which is three times the longer of the lifetime in use and the advised one.
+
+**To replay a row,** take out the layout's later events, `end` and `lifetime`. Add the survey's lifetime,
+the fault, its repair and the end, at the times that the survey gives, and use the same seed. This replays
+the first row above. For a crash, the repair is `restart`.
+
+    { grep -v '^at ' examples/hall.layout
+      echo 'lifetime 2.55s'
+      echo 'at 7.65s cut master desk'
+      echo 'at 15.3s mend master desk'
+      echo 'end 22.95s'
+    } | tmp/refclock - --trace
 
 ## The rules
 They're in src/device.stet and src/offers.stet.
