@@ -19,13 +19,40 @@ pub fn Fault.repair(self) -> Change {
   }
 }
 
-// A crash of each running device, and a cut of each link that can carry messages.
+// Whether this is a crash of a running device, or a cut of a link that can carry messages.
+pub spec fn Fault.can_befall(self, hall: Hall) -> Bool {
+  match self {
+    :crash(id) => id < hall.ranks.size and hall.is_up[id]
+    :cut(link) => hall.is_joined(link.low, link.high)
+  }
+}
+
 pub fn single_faults(hall: Hall) -> List<Fault> {
+  claim every fault: Fault { result.has(fault) == fault.can_befall(hall) }
+  claim every i in 0..result.size, j in 0..i { result[i] != result[j] }
+
   var faults = Set<Fault>()
   for id in 0..hall.ranks.size {
+    invariant every fault in faults { fault.can_befall(hall) }
+    invariant every done in 0..id { not hall.is_up[done] or faults.has(:crash(done)) }
+    invariant every link: Link {
+      if link.low < id and hall.is_joined(link.low, link.high) { faults.has(:cut(link)) }
+    }
+
     if not hall.is_up[id] { continue }
     faults.add(:crash(id))
-    for other in hall.neighbors[id] {
+    spec earlier = faults
+    for at, other in hall.neighbors[id] {
+      invariant every fault in faults { fault.can_befall(hall) }
+      invariant every fault in earlier { faults.has(fault) }
+      invariant every link: Link {
+        if link.low == id
+            and hall.neighbors[id][..at].has(link.high)
+            and hall.is_joined(id, link.high) {
+          faults.has(:cut(link))
+        }
+      }
+
       if hall.can_reach(id, other) { faults.add(:cut(Link.between(id, other))) }
     }
   }

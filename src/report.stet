@@ -103,6 +103,8 @@ fn describe_route(chosen: Route?, members: [Member]) -> Text {
 }
 
 pub fn describe_survey(layout: Layout, seed: u64, survey: Survey) -> Text uses nothing {
+  claim result.ends_with("\n{survey_conclusion(survey)}\n")
+
   schedule = survey.schedule
   var text = introduction(layout, schedule.lifetime, schedule.advised_lifetime, seed)
   if layout.events.any(event => event.at > 0) { text.add("Events after 0s are left out.\n") }
@@ -119,6 +121,8 @@ pub fn describe_survey(layout: Layout, seed: u64, survey: Survey) -> Text uses n
 }
 
 fn survey_conclusion(survey: Survey) -> Text {
+  claim result.starts_with(if survey.is_success() { "Passed." } else { "FAILED." })
+
   verdict = if survey.is_success() { "Passed." } else { "FAILED." }
   tried = survey.trials.size.with_commas()
   single_points = survey.trials.count(trial => trial.damage.is_single_point()).with_commas()

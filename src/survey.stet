@@ -32,10 +32,17 @@ pub fn Trial.is_stable(self) -> Bool {
 
 // Stranding alone fails nothing.
 pub fn Survey.is_success(self) -> Bool {
+  claim result
+    == (@power_on is :settled(_) and every trial in @trials {
+      trial.to_fault.verdict is :settled(_) and trial.to_repair.verdict is :settled(_)
+    })
+
   @power_on is :settled(_) and @trials.all(trial => trial.is_stable())
 }
 
 pub fn Survey.of(layout: Layout, seed: u64) -> Survey uses nothing {
+  claim if succeeds { tries_each_once(result.trials, hall_at_power_on(layout)) }
+
   hall = hall_at_power_on(layout)
   schedule = Schedule.of(layout, hall)
 
@@ -49,7 +56,18 @@ pub fn Survey.of(layout: Layout, seed: u64) -> Survey uses nothing {
 
   power_on = run_traced(start, seed).outcomes[0].verdict
   trials = single_faults(hall).map(fault => Trial.of(start, hall, schedule, seed, fault))
+  prove tries_each_once(trials, hall)
   Survey { schedule, power_on, trials: trials.sorted_by(trial => trial.key()) }
+}
+
+spec fn tries_each_once(trials: [Trial], hall: Hall) -> Bool {
+  every trial in trials { trial.fault.can_befall(hall) }
+    and every fault: Fault {
+      if fault.can_befall(hall) {
+        any trial in trials { trial.fault == fault }
+      }
+    }
+    and every i in 0..trials.size, j in 0..i { trials[i].fault != trials[j].fault }
 }
 
 // The lower key is listed first.
@@ -58,6 +76,8 @@ fn Trial.key(self) -> (Bool, Int, Int, Bool, List<Id>) {
 }
 
 fn Trial.of(start: Layout, hall: Hall, schedule: Schedule, seed: u64, fault: Fault) -> Trial {
+  claim if succeeds { result.fault == fault }
+
   outcomes = run_traced(trial_layout(start, schedule, fault), seed).outcomes
   Trial {
     fault,
@@ -90,6 +110,14 @@ fn Response.of(previous: Outcome, outcome: Outcome, fault: Fault) -> Response {
 }
 
 fn Schedule.of(layout: Layout, hall: Hall) -> Schedule {
+  claim if succeeds {
+    step = 3 * max(result.lifetime, result.advised_lifetime)
+    result.lifetime == (layout.lifetime else result.advised_lifetime)
+      and result.fault_at == step
+      and result.repair_at == 2 * step
+      and result.end == 3 * step
+  }
+
   var advised_lifetime = lifetime_for(hall, layout.interval)
   for fault in single_faults(hall) {
     advised_lifetime =
