@@ -42,6 +42,11 @@ pub fn Survey.is_success(self) -> Bool {
 
 pub fn Survey.of(layout: Layout, seed: u64) -> Survey uses nothing {
   claim if succeeds { tries_each_once(result.trials, hall_at_power_on(layout)) }
+  claim if succeeds {
+    every trial in result.trials {
+      trial.damage == Damage.of(hall_at_power_on(layout), trial.fault)
+    }
+  }
 
   hall = hall_at_power_on(layout)
   schedule = Schedule.of(layout, hall)
@@ -76,7 +81,9 @@ fn Trial.key(self) -> (Bool, Int, Int, Bool, List<Id>) {
 }
 
 fn Trial.of(start: Layout, hall: Hall, schedule: Schedule, seed: u64, fault: Fault) -> Trial {
-  claim if succeeds { result.fault == fault }
+  claim if succeeds {
+    result.fault == fault and result.damage == Damage.of(hall, fault)
+  }
 
   outcomes = run_traced(trial_layout(start, schedule, fault), seed).outcomes
   Trial {
