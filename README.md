@@ -180,11 +180,21 @@ restarts, given that all timers run at the same rate and boot counts survive a c
 - It's as long as each phase needs, or else longer than that phase lasts. The last phase always gets
   what it needs.
 
-**Proved of the report** (src/report.stet): its last line says a plain "Passed." exactly when the run
-passed and no phase was still settling, and "FAILED." exactly when it didn't pass.
+**Proved of a survey,** given the hall at power on (src/faults.stet and src/survey.stet):
+- It has just one trial for each running device and each link that can carry messages, and no others.
+- A trial's fault counts as a single point of failure exactly when it parts two devices that were in one
+  segment and are both still running.
+- The stranded are just those running devices of the fault's segment that aren't in the piece whose
+  reference is given.
+- It passes exactly when power on, every fault and every repair were called settled.
+
+**Proved of the report** (src/report.stet): a survey's last line begins "Passed." if it passed, and
+"FAILED." if not. A run's last line says a plain "Passed." exactly when the run passed and no phase was
+still settling, and "FAILED." exactly when it didn't pass.
 
 **Checked by the compiler:** reading a layout, timing it, running it and wording the report use no
-clock, file or unseeded random number, so they depend only on the layout and the options.
+clock, file or unseeded random number, so they depend only on the layout and the options. The same goes
+for a survey.
 
 **Only tested:**
 - That devices do settle, and in time. The proofs say what "settled" means when a run says it, and not
@@ -198,7 +208,13 @@ clock, file or unseeded random number, so they depend only on the layout and the
 - That `--trace` lists every switch. It's compared with looking at each device in every millisecond.
 - Reading layouts, which includes putting devices in order of id.
 - Dividing a layout into phases, the lifetime that each needs, its time to settle, and the default end.
+- A survey's hall at power on, its advised lifetime, each row's main piece, times and counts, and the
+  order of the rows. Surveys of random layouts are compared with the slow model, and each of their rows
+  with a replay of it as a layout.
 - The exit code and the rest of the report's text, including the warning and the last line's counts.
 
 A grid of 400 devices takes about 3 seconds to simulate, and one of 2,000 with 5% loss and a crash about
 three minutes. Long paths cost the most: a chain of 300 with 5% loss takes about half a minute.
+
+A survey takes one run for each fault. A venue of 57 devices on a ring of eight switches takes about 3
+seconds, one ring of all 57 about 17, and a grid of 100 about a minute.
