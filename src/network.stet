@@ -3,7 +3,7 @@
 // The caller decides who sends to whom and when, what arrives and what crashes. So whatever holds
 // of a Network holds for every layout, and for any loss, delay, repeat or split.
 import ./device { Device, Message, Reading, own_route }
-import ./offers { Clock, Id, Millis, Route, is_as_good, is_better }
+import ./offers { Clock, Course, Id, Millis, Route, is_as_good, is_better }
 
 // Names a message that's on its way.
 pub type Ticket = Size
@@ -22,10 +22,10 @@ pub data Station {
 }
 
 // What a station follows at the true time `time`, if nothing happens to it before then.
-pub spec fn Station.choice_at(self, time: Int) -> Route? {
+pub spec fn Station.choice_at(self, time: Int) -> Course? {
   if not @is_up { return none }
-  @device.offers.first_where(offer => @started + offer.expires > time)?.route
-    else own_route(@device.clock)
+  followed = @device.offers.first_where(offer => @started + offer.expires > time)
+  (followed?.route else own_route(@device.clock)).course()
 }
 
 data Packet { to: Id, message: Message, news: News }
@@ -38,7 +38,7 @@ pub type Network {
   next_ticket: Ticket,
 
   // For each millisecond that has gone by, what each device was following as it ended.
-  pub readonly past: ProofOnly<List<List<Route?>>>,
+  pub readonly past: ProofOnly<List<List<Course?>>>,
 }
   claim @past.size == @now
   claim every station in @stations { 0 <= station.started <= @now }
@@ -151,7 +151,7 @@ pub fn Network.choice(self, id: Id) -> Route? {
   require id < @stations.size
 
   claim (result is not none) == @stations[id].is_up
-  claim result == @stations[id].choice_at(@now)
+  claim result?.course() == @stations[id].choice_at(@now)
 
   // Another device's clock is in control only for a lifetime after the newest of its messages that
   // got through, by whatever path and however late.
@@ -193,7 +193,7 @@ pub fn Network.advance_to(edit self, time: Millis) {
   @now = time
 }
 
-pub spec fn choices_at(stations: [Station], time: Int) -> [Route?] {
+pub spec fn choices_at(stations: [Station], time: Int) -> [Course?] {
   stations.map(station => station.choice_at(time))
 }
 

@@ -3,7 +3,7 @@ import time
 import unicode
 import ./faults { Fault }
 import ./layout { Layout, Member }
-import ./offers { Id, Millis, Route }
+import ./offers { Course, Id, Millis }
 import ./simulation { Outcome, Run, Verdict }
 import ./survey { Survey, Trial }
 import ./timing { Timing }
@@ -81,12 +81,12 @@ fn route_table(outcome: Outcome, members: [Member]) -> Text {
 
   var rows: List<List<Text>> = [["device", "reference", "via", "links", ""]]
   for id in order {
-    (chosen, right) = (outcome.routes[id], outcome.right_routes[id])
+    (chosen, right) = (outcome.routes[id], outcome.right_routes[id]?.course())
     remark = if chosen == right { "" } else { "(expected: {describe_route(right, members)})" }
     rows.push(match chosen {
       some(route) => {
         via = if route.links == 0 { "-" } else { members[route.via].name }
-        [members[id].name, members[route.clock.id].name, via, "{route.links}", remark]
+        [members[id].name, members[route.reference].name, via, "{route.links}", remark]
       }
       none => [members[id].name, "(down)", "-", "-", remark]
     })
@@ -95,11 +95,11 @@ fn route_table(outcome: Outcome, members: [Member]) -> Text {
   unicode.format_table(rows, [:left, :left, :left, :right, :left])
 }
 
-fn describe_route(chosen: Route?, members: [Member]) -> Text {
+fn describe_route(chosen: Course?, members: [Member]) -> Text {
   route = chosen else return "is down"
   if route.links == 0 { return "uses its own clock" }
   distance = route.links.with_noun("link", "links")
-  "follows {members[route.clock.id].name} via {members[route.via].name}, {distance} away"
+  "follows {members[route.reference].name} via {members[route.via].name}, {distance} away"
 }
 
 pub fn describe_survey(layout: Layout, seed: u64, survey: Survey) -> Text uses nothing {

@@ -1,6 +1,6 @@
 import ./faults { Damage }
 import ./layout_file
-import ./offers { Clock }
+import ./offers { Clock, Route, courses }
 import ./simulation { Switch, Traffic, Verdict }
 import ./survey { Response, Schedule }
 
@@ -24,8 +24,8 @@ test "a phase shows what was chosen, segment by segment, and marks whatever is w
     Route { clock: amp, links: 0, via: 3 },
     Route { clock: desk, links: 0, via: 4 },
   ]
-  var routes = right_routes
-  routes[1] = Route { clock: Clock { rank: 0, id: 0 }, links: 3, via: 2 }
+  var routes = courses(right_routes)
+  routes[1] = Course { reference: 0, links: 3, via: 2 }
   outcome = Outcome {
     start: 0,
     end: 2000,

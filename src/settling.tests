@@ -56,10 +56,10 @@ fn Model.expect_right(self, outcome: Outcome) {
   for id, chosen in outcome.routes {
     expect (chosen is not none) == @is_up[id]
     route = chosen else continue
-    winner = route.clock.id
+    winner = route.reference
     for other, rank in @ranks {
       if links[id][other] < unreachable {
-        expect outcome.routes[other]?.clock.id == winner
+        expect outcome.routes[other]?.reference == winner
         expect @ranks[winner] < rank or (@ranks[winner] == rank and winner <= other)
       }
     }
@@ -245,7 +245,7 @@ fn responses(run: simulation.Run, mishap: Mishap) -> List<Response> {
   for outcome in run.outcomes {
     var switched = Set<Int>()
     for switch in outcome.switches {
-      reference = switch.route?.clock.id else -1
+      reference = switch.route?.reference else -1
       is_victim = mishap.named == [switch.device]
       if references.get(switch.device) != reference and not is_victim {
         switched.add(switch.device)

@@ -4,7 +4,7 @@ import random
 import ./hall { Hall }
 import ./layout { Change, Event, Layout, Link }
 import ./network { Network, Ticket, choices_at }
-import ./offers { Id, Millis, Route }
+import ./offers { Course, Id, Millis, Route, courses }
 import ./timing { Timing }
 
 pub type Verdict =
@@ -18,7 +18,7 @@ pub type Verdict =
   | unstable
 
 // A device took a new route, or went down.
-pub data Switch { at: Millis, device: Id, route: Route? }
+pub data Switch { at: Millis, device: Id, route: Course? }
 
 // How one phase went. `routes` is what each device had chosen by its end.
 pub data Outcome {
@@ -26,7 +26,7 @@ pub data Outcome {
   end: Millis,
   events: List<Event>,
   switches: List<Switch>,  // Empty unless the run was traced.
-  routes: List<Route?>,
+  routes: List<Course?>,
   right_routes: List<Route?>,
   verdict: Verdict,
 }
@@ -62,7 +62,7 @@ type Simulation {
   hall: Hall,
   network: Network,
   rng: random.Rng,
-  routes: List<Route?>,    // Each device's choice, as last observed.
+  routes: List<Course?>,   // Each device's choice, as last observed.
   reviews: List<Millis?>,  // When each device's next review is due.
   tasks: Heap<Task> = Heap(),
   next_serial: Int = 0,
@@ -193,8 +193,10 @@ fn Simulation.run_phase(
   claim if result.verdict is :settled(after) | :unconfirmed(after, _) {
     0 <= after <= time_to_settle
       and (after == 0 or result.start + after < end)
-      and result.routes == result.right_routes
-      and every time in result.start + after..end { @network.past[time] == result.right_routes }
+      and result.routes == courses(result.right_routes)
+      and every time in result.start + after..end {
+        @network.past[time] == courses(result.right_routes)
+      }
   }
 
   claim if result.verdict is :settled(after) { end - (result.start + after) >= time_to_confirm }
@@ -215,16 +217,22 @@ fn Simulation.run_phase(
   @run_until(end)
 
   right_routes = @hall.right_routes()
-  verdict =
-    judge(@routes, right_routes, @last_switch - start, end - start, time_to_settle, time_to_confirm)
+  verdict = judge(
+    @routes,
+    courses(right_routes),
+    @last_switch - start,
+    end - start,
+    time_to_settle,
+    time_to_confirm,
+  )
   switches = replace(edit @switches, [])
   Outcome { start, end, events, switches, routes: @routes, right_routes, verdict }
 }
 
 // Each device has just one right route, so a switch means that it was wrong before or is wrong now.
 fn judge(
-  routes: [Route?],
-  right_routes: [Route?],
+  routes: [Course?],
+  right_routes: [Course?],
   last_switch: Millis,
   length: Millis,
   time_to_settle: Millis,
@@ -361,7 +369,7 @@ fn Simulation.observe(edit self, id: Id) {
   }
 
   now = @network.now
-  route = @network.choice(id)
+  route = @network.choice(id)?.course()
   if route != @routes[id] {
     @routes[id] = route
     @last_switch = now

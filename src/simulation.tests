@@ -1,5 +1,4 @@
 import ./layout_file
-import ./offers { Clock }
 
 // The ring desk, left, far, right. `far` has the second best clock.
 const ring = """
@@ -22,7 +21,7 @@ fn run_text(text: Str, seed: u64 = 1) -> Run {
 
 fn run_ring(lines: Str, seed: u64 = 1) -> Run { run_text("{ring}\n{lines}", seed) }
 
-fn Outcome.references(self) -> List<Id?> { @routes.map(route => route?.clock.id) }
+fn Outcome.references(self) -> List<Id?> { @routes.map(route => route?.reference) }
 
 test "when the reference crashes, each device moves to the next best within a lifetime" (
   seed: u64,
@@ -34,8 +33,8 @@ test "when the reference crashes, each device moves to the next best within a li
 
 test "a cut with a way around it changes paths, and never the reference" (seed: u64) {
   outcome = run_ring("at 5s cut desk left", seed).outcomes[1]
-  expect outcome.routes[1] == Route { clock: Clock { rank: 1, id: 0 }, links: 3, via: 3 }
-  expect outcome.switches.all(switch => switch.route?.clock.id == 0)
+  expect outcome.routes[1] == Course { reference: 0, links: 3, via: 3 }
+  expect outcome.switches.all(switch => switch.route?.reference == 0)
 }
 
 test "each side of a split picks its own reference, until it heals" {
@@ -47,7 +46,7 @@ test "a dead clock's stragglers never bring it back" {
   result = run_ring("lifetime 3s; repeat 50%; late 30% 20s; at 10s crash desk; end 40s")
   expect result.traffic.late > 100 and result.is_success()
   expect result.outcomes[1].switches.all(
-    switch => switch.at < 13_000 or switch.route?.clock.id == 3
+    switch => switch.at < 13_000 or switch.route?.reference == 3
   )
 }
 
@@ -126,12 +125,12 @@ test "the trace and the verdict agree with watching every device all the time" (
   timing = Timing.of(layout)
   var simulation = Simulation(layout, timing, seed, is_traced: false)
   simulation.start_announcing()
-  var traced: List<Route?> = List.filled(4, none)
+  var traced: List<Course?> = List.filled(4, none)
   for outcome in run(layout, timing, seed, is_traced: true).outcomes {
     for now in outcome.start..outcome.end {
       _ = simulation.run_phase(outcome.events.filter(event => event.at == now), now + 1, 0, 0)
-      chosen: List<Route?> = simulation.network.stations.map(station => {
-        if station.is_up { station.device.choice(now - station.started) } else { none }
+      chosen: List<Course?> = simulation.network.stations.map(station => {
+        if station.is_up { station.device.choice(now - station.started).course() } else { none }
       })
 
       for switch in outcome.switches {
@@ -141,7 +140,7 @@ test "the trace and the verdict agree with watching every device all the time" (
       expect traced == chosen
       if outcome.verdict is :settled(after) | :unconfirmed(after, _)
           and now >= outcome.start + after {
-        expect chosen == outcome.right_routes
+        expect chosen == courses(outcome.right_routes)
       }
     }
 
@@ -150,7 +149,7 @@ test "the trace and the verdict agree with watching every device all the time" (
 }
 
 fn verdict(is_right: Bool, last_switch: Millis, length: Millis, to_confirm: Millis) -> Verdict {
-  right: Route? = Route { clock: Clock { rank: 1, id: 0 }, links: 0, via: 0 }
+  right: Course? = Course { reference: 0, links: 0, via: 0 }
   judge([if is_right { right } else { none }], [right], last_switch, length, 100, to_confirm)
 }
 
@@ -335,7 +334,7 @@ test "a repeated message travels twice, and the earlier copy is the one that's h
 
 test "a dead clock takes control through a message that outlived it, until that expires" {
   outcome = run_text("{pair}; delay 1s 1s; lifetime 5s; at 1500ms crash desk").outcomes[1]
-  expect outcome.switches.map(switch => (switch.device, switch.route?.clock.id))
+  expect outcome.switches.map(switch => (switch.device, switch.route?.reference))
     == [(0, none), (1, 0), (1, 1)]
   expect 2000 <= outcome.switches[1].at < 2200 and outcome.switches[2].at < 6500
 }

@@ -110,7 +110,8 @@ fn run_traced(layout: Layout, seed: u64) -> Run {
 // A device has changed reference if it ever had another than it ended the previous phase with.
 fn Response.of(previous: Outcome, outcome: Outcome, fault: Fault) -> Response {
   changes = outcome.switches.filter(switch => {
-    fault != :crash(switch.device) and switch.route?.clock != previous.routes[switch.device]?.clock
+    fault != :crash(switch.device)
+      and switch.route?.reference != previous.routes[switch.device]?.reference
   })
 
   Response { verdict: outcome.verdict, switched: Set.of(changes.map(switch => switch.device)).size }
