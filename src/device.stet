@@ -31,12 +31,16 @@ pub data Sighting { sent: Reading, received: Millis }
 pub type Device {
   pub readonly clock: Clock,
   pub readonly lifetime: Millis,  // How long an announcement lasts. It's the same on all devices.
-  pub readonly boot: Size,        // Counts restarts. It's all that has to survive a crash.
+  pub readonly boot: Size,        // Counts restarts. It has to survive a crash, as the clock does.
   pub readonly sightings: Map<Id, Sighting>,
+
+  // One that has no links is the device's own clock, at a better rank that it used to announce.
   pub readonly offers: List<Offer>,
 }
+  claim every offer in @offers { is_better(offer.route, own_route(@clock)) }
   claim every offer in @offers {
-    offer.route.links > 0 and is_better(offer.route, own_route(@clock))
+    route = offer.route
+    if route.clock.id == @clock.id { route == own_route(route.clock) } else { route.links > 0 }
   }
   claim every i in 0..@offers.size, j in i..@offers.size {
     not is_preferred(@offers[j].route, @offers[i].route)
@@ -48,7 +52,22 @@ pub fn Device.new(clock: Clock, lifetime: Millis, boot: Size = 0) -> Device {
 
 pub fn own_route(clock: Clock) -> Route { Route { clock, links: 0, via: clock.id } }
 
-// The offer that the device follows, or none if it's running on its own clock.
+// Others may follow a device on the strength of its old rank for one more lifetime, and following
+// one of them could close a circle. So it keeps that rank as an offer, which others have to beat.
+pub fn Device.set_rank(edit self, rank: Int, now: Millis) {
+  claim @clock == Clock { rank, id: old @clock.id }
+  claim @lifetime == old @lifetime and @boot == old @boot and identical(@sightings, old @sightings)
+  claim if rank == old @clock.rank { identical(self, old self) }
+
+  if rank == @clock.rank { return }
+  former = Offer { route: own_route(@clock), expires: now + @lifetime }
+  @clock.rank = rank
+  if @sightings.is_empty() { return }  // It has had nobody to announce to.
+  @offers =
+    shortlist((@offers + [former]).filter(offer => outranks(offer.route.clock, @clock)), now)
+}
+
+// The offer that the device follows, or none if it has no better one than its own clock.
 pub fn Device.followed(self, now: Millis) -> Offer? {
   claim if result is some(offer) { @offers.has(offer) and offer.expires > now }
   claim every other in @offers {
@@ -73,7 +92,7 @@ pub fn Device.choice(self, now: Millis) -> Route {
 // Whether the device can itself follow `clock`, from `links` away, until its timer reads `until`.
 pub spec fn Device.can_offer(self, clock: Clock, links: Int, until: Int, now: Int) -> Bool {
   (clock == @clock and links == 0 and until == now + @lifetime) or any offer in @offers {
-    offer.route.clock == clock and offer.route.links == links and offer.expires == until
+    offer.route.clock == clock and offer.route.links == links > 0 and offer.expires == until
   }
 }
 
@@ -101,7 +120,7 @@ pub spec fn announces(
   }
 }
 
-// Announces the device's own clock, and relays every offer that it holds.
+// Announces the device's own clock, and relays every offer that it holds of another's.
 pub fn Device.message_for(self, neighbor: Id, now: Millis) -> Message {
   claim result.from == @clock.id and result.sent == Reading { boot: @boot, time: now }
   claim result.for_boot == @sightings.get(neighbor)?.sent.boot
@@ -115,6 +134,7 @@ pub fn Device.message_for(self, neighbor: Id, now: Millis) -> Message {
   claim if @sightings.get(neighbor) is some(seen) {
     announces(result, @clock, 0, now + @lifetime, seen) and every offer in @offers {
       offer.expires <= now
+        or offer.route.clock.id == @clock.id
         or announces(result, offer.route.clock, offer.route.links, offer.expires, seen)
     }
   }
@@ -125,7 +145,8 @@ pub fn Device.message_for(self, neighbor: Id, now: Millis) -> Message {
 
   shift = sighting.sent.time - sighting.received
   own = Offer { route: own_route(@clock), expires: now + @lifetime }
-  announcements = (@offers.filter(offer => offer.expires > now) + [own]).map(offer => Announcement {
+  relayed = @offers.filter(offer => offer.expires > now and offer.route.links > 0)
+  announcements = (relayed + [own]).map(offer => Announcement {
     clock: offer.route.clock,
     links: offer.route.links,
     expires: offer.expires + shift,
@@ -163,7 +184,7 @@ pub fn Device.receive(edit self, message: Message, now: Millis) {
   }
 
   claim every heard in message.announcements {
-    if is_accepted and heard.expires > now {
+    if is_accepted and heard.expires > now and heard.clock.id != @clock.id {
       is_as_good(own_route(@clock), heard.clock, heard.links + 1) or any kept in @offers {
         is_as_good(kept.route, heard.clock, heard.links + 1)
           and kept.expires >= heard.expires
@@ -180,7 +201,9 @@ pub fn Device.receive(edit self, message: Message, now: Millis) {
 
   if message.for_boot != @boot or @is_waiting(now) { return }
   heard = message.announcements
-    .filter(announcement => outranks(announcement.clock, @clock))
+    .filter(
+      announcement => announcement.clock.id != @clock.id and outranks(announcement.clock, @clock)
+    )
     .map(announcement => offer_of(announcement, message.from))
   @offers = shortlist(@offers + heard, now)
 }

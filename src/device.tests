@@ -102,3 +102,44 @@ test "between paths of one length the lower neighbor wins, whichever is heard fi
   expect chooser.choice(40) == Route { clock: desk, links: 2, via: rack.id }
   expect chooser.choice(1010).via == if fresher == 0 { rack.id } else { amp.id }
 }
+
+test "a device announces only its new rank, even when the old one is relayed back to it" {
+  var source = Device(desk, lifetime), follower = Device(amp, lifetime)
+  tell(edit source, edit follower, 10)
+  rank = each(0, 2, 9)
+  source.set_rank(rank, 20)
+  tell(edit follower, edit source, 30)
+  expect source.message_for(amp.id, 30).announcements.filter(made => made.clock.id == desk.id)
+    == [Announcement { clock: Clock { rank, id: desk.id }, links: 0, expires: 1030 }]
+}
+
+test "a clock that gets worse doesn't follow its follower until its old rank has expired" {
+  var source = Device(desk, lifetime), follower = Device(amp, lifetime)
+  tell(edit source, edit follower, 10)
+  source.set_rank(9, 10)
+  source.set_rank(each(8, 9, 10), 400)  // This neither ends the wait nor adds to it.
+  tell(edit follower, edit source, 500)
+  expect follower.choice(1009).clock == desk and source.choice(1009).links == 0
+  expect follower.choice(1010).links == 0 and source.choice(1010).clock == amp
+}
+
+test "a device keeps following a clock that beats both its old rank and its new one" {
+  var source = Device(desk, lifetime), follower = Device(amp, lifetime)
+  tell(edit source, edit follower, 10)
+  follower.set_rank(each(2, 3, 200), 20)
+  expect follower.choice(20) == Route { clock: desk, links: 1, via: desk.id }
+}
+
+test "a device that becomes the best uses its own clock at once" {
+  var source = Device(desk, lifetime), follower = Device(amp, lifetime)
+  tell(edit source, edit follower, 10)
+  follower.set_rank(1, 20)
+  expect follower.choice(20) == own_route(Clock { rank: 1, id: amp.id })
+}
+
+test "a device that has announced to nobody has no old rank to wait for" {
+  var source = Device(desk, lifetime), other = Device(amp, lifetime)
+  source.set_rank(9, 0)
+  tell(edit other, edit source, 10)
+  expect source.choice(10).clock == amp
+}

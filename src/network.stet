@@ -71,7 +71,10 @@ pub type Network {
   // So no deadline, in true time, is more than a lifetime after the clock's own announcement.
   claim every station in @stations {
     every offer in station.device.offers {
-      is_within_life(station.news, offer.route.clock, station.started + offer.expires, @lifetime)
+      deadline = station.started + offer.expires
+      deadline <= @now + @lifetime
+        and (offer.route.links == 0
+          or is_within_life(station.news, offer.route.clock, deadline, @lifetime))
     }
   }
   claim every _, packet in @in_flight {
@@ -85,14 +88,15 @@ pub type Network {
   claim every station in @stations {
     every offer in station.device.offers {
       route = offer.route
-      route.via < @stations.size
-        and stands_behind(
-          @stations[route.via],
-          route.clock,
-          route.links - 1,
-          station.started + offer.expires,
-          @now,
-        )
+      route.links == 0
+        or (route.via < @stations.size
+          and stands_behind(
+            @stations[route.via],
+            route.clock,
+            route.links - 1,
+            station.started + offer.expires,
+            @now,
+          ))
     }
   }
   claim every _, packet in @in_flight {
@@ -103,7 +107,8 @@ pub type Network {
     }
   }
   claim every station in @stations {
-    not waits_until(station, @now + 1) or station.device.offers.is_empty()
+    not waits_until(station, @now + 1)
+      or every offer in station.device.offers { offer.route.links == 0 }
   }
 
 // Whether, from `now` until `time`, a station will either follow nobody or do at least as well as
@@ -159,9 +164,7 @@ pub fn Network.choice(self, id: Id) -> Route? {
     route.clock.id < @stations.size and @now < @stations[id].news[route.clock.id] + @lifetime
   }
 
-  claim if result is some(route) and route.links == 0 {
-    route == own_route(@stations[id].device.clock)
-  }
+  claim if result is some(route) and route.links == 0 { route.clock.id == id and route.via == id }
 
   station = @stations[id]
   if station.is_up { station.device.choice(@now - station.started) } else { none }
@@ -246,6 +249,14 @@ pub fn Network.restart(edit self, id: Id) {
   station.device = Device(station.device.clock, @lifetime, boot: station.device.boot + 1)
   station.is_up = true
   station.started = @now
+}
+
+// Changes a device's rank, whether it's down or running.
+pub fn Network.set_rank(edit self, id: Id, rank: Int) {
+  require id < @stations.size
+
+  edit station = @stations[id]
+  station.device.set_rank(rank, @now - station.started)
 }
 
 // A device follows a neighbor only if that one follows nobody, or has a strictly better route.

@@ -31,6 +31,19 @@ test "a restarted device doesn't follow a device that still depends on it" {
   expect network.reference(1) == 1
 }
 
+test "a clock that gets worse during its wait after a restart still waits for its old rank" {
+  var network = Network([1, 2], lifetime)
+  network.restart(0)
+  network.advance_to(90)
+  network.tell(0, 1)
+  network.set_rank(0, 3)
+  network.advance_to(189)
+  network.tell(1, 0)
+  expect network.reference(0) == 0 and network.reference(1) == 0
+  network.advance_to(190)
+  expect network.reference(0) == 1 and network.reference(1) == 1
+}
+
 test "a choice lapses at the time that was predicted, on a timer that started late" {
   var network = Network([1, 2], lifetime)
   network.advance_to(40)
@@ -71,13 +84,19 @@ fn Network.leads_out(self, start: Id) -> Bool {
 }
 
 // This tracks what each device could possibly have heard, with no regard to the messages' contents.
-test "a hostile network makes no circle and revives no expired clock" (seed: u32) {
+test "a hostile network makes no circle and revives no expired clock or rank" (seed: u32) {
   var rng = random.new(seed)
   var network = Network(List.filled_by(device_count, _ => rng.below(3)), lifetime)
   var heard: List<TrackedNews> = List.filled(device_count, List.filled(device_count, none))
-  var held = List<Held>()
+  var held = List<Held>(), given_up = Map<Clock, Millis>()
+  rank_chance = each(0.0, 0.05)
   for _ in 0..1500 {
     id = rng.below(device_count)
+    if rng.chance(rank_chance) {
+      given_up[network.stations[id].device.clock] = network.now
+      network.set_rank(id, rng.below(4))
+    }
+
     match rng.below(100) {
       0..=44 => if network.stations[id].is_up {
         heard[id][id] = network.now
@@ -102,6 +121,11 @@ test "a hostile network makes no circle and revives no expired clock" (seed: u32
       expect network.leads_out(each_id)
       if network.reference(each_id) is some(clock) and clock != each_id {
         expect heard[each_id][clock] is some(time) and network.now < time + lifetime
+      }
+
+      clock = network.choice(each_id)?.clock else continue
+      if clock != network.stations[clock.id].device.clock {
+        expect given_up.get(clock) is some(time) and network.now < time + lifetime
       }
     }
   }
