@@ -50,6 +50,7 @@ Times are whole milliseconds, written as `250ms`, `1.5s` or `2m`.
 | Change | Meaning |
 |-|-|
 | `crash desk`, `restart desk` | The device goes down, or boots afresh. |
+| `rank desk 7` | The device announces this rank from then on, without rebooting. It lasts through crashes and restarts, and a device that's down takes it and stays down. |
 | `cut desk amp`, `mend desk amp` | One link fails, or works again. |
 | `split desk amp`, `heal` | Cuts the named devices off from the rest, or mends every link. |
 | `loss 5%`, `repeat 2%` | How many messages are lost, or arrive twice. None by default. |

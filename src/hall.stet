@@ -60,7 +60,9 @@ pub fn Hall.new(layout: Layout) -> Hall {
 }
 
 pub fn Hall.apply(edit self, change: Change) {
-  claim @ranks == old @ranks and @neighbors == old @neighbors
+  claim @neighbors == old @neighbors
+  claim @ranks
+    == if change is :rank(id, rank) { (old @ranks).with_item_at(id, rank) } else { old @ranks }
   claim every id in 0..@is_up.size {
     @is_up[id] == (change == :restart(id) or ((old @is_up)[id] and change != :crash(id)))
   }
@@ -80,6 +82,7 @@ pub fn Hall.apply(edit self, change: Change) {
   match change {
     :crash(id) => @is_up[id] = false
     :restart(id) => @is_up[id] = true
+    :rank(id, rank) => @ranks[id] = rank
     :cut(link) => @cut.add(link)
     :mend(link) => @cut.swap_remove(link)
     :split(side) => @split(side)

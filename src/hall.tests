@@ -38,6 +38,8 @@ test routes_after {
   "crash d; restart d" => "aa0 aa1 aa1 ab2 ad3"
   "split b d"          => "aa0 bb0 aa1 bb1 ee0"
   "split b d; heal"    => "aa0 aa1 aa1 ab2 ad3"
+  "rank a 2"           => "eb3 ed2 ed2 ee1 ee0"
+  "crash a; rank a 0"  => "down ed2 ed2 ee1 ee0"
   "loss 100%"          => "aa0 bb0 cc0 dd0 ee0"
 }
 

@@ -29,6 +29,7 @@ pub data Lateness { chance: Chance, most: Time }
 pub type Change =
   | crash(Id)
   | restart(Id)
+  | rank(id: Id, rank: Int)
   | cut(Link)
   | mend(Link)
   | split(Set<Id>)  // Cuts every link between these devices and the rest.

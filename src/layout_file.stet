@@ -18,6 +18,7 @@ table usage(keyword: Str) -> Str? {
   "at"       => "at TIME CHANGE"
   "crash"    => "crash NAME"
   "restart"  => "restart NAME"
+  "rank"     => "rank NAME NUMBER"
   "cut"      => "cut NAME NAME"
   "mend"     => "mend NAME NAME"
   "split"    => "split NAME..."
@@ -87,7 +88,7 @@ fn read_members(lines: [Line]) -> List<Member> {
   for line in lines {
     [_, name, "id", id_word, "rank", rank_word] = line.words[..] else fail line.misused("device")
     identity = id_word.to_u64() else fail line.invalid("'{id_word}' isn't an id, such as 17")
-    rank = rank_word.to_int() else fail line.invalid("'{rank_word}' isn't a rank, such as 1")
+    rank = line.rank(rank_word)
     if names.has(name) { fail line.invalid("there's already a device named '{name}'") }
     if identities.has(identity) { fail line.invalid("another device has the id {identity}") }
     names.add(name)
@@ -122,6 +123,7 @@ fn read_event(line: Line, ids: Map<Text, Id>, links: Set<Link>) -> Event {
   change: Change = match words {
     ["crash", name] => :crash(line.device(name, ids))
     ["restart", name] => :restart(line.device(name, ids))
+    ["rank", name, number] => :rank(line.device(name, ids), line.rank(number))
     ["cut", a, b] => :cut(line.link(a, b, ids, links))
     ["mend", a, b] => :mend(line.link(a, b, ids, links))
     ["split", _, ..] => :split(Set.of(words[1..].map(name => line.device(name, ids))))
@@ -141,6 +143,10 @@ fn read_event(line: Line, ids: Map<Text, Id>, links: Set<Link>) -> Event {
 
 fn Line.device(self, name: Str, ids: Map<Text, Id>) -> Id {
   ids.get(name) else fail @invalid("there's no device named '{name}'")
+}
+
+fn Line.rank(self, word: Str) -> Int {
+  word.to_int() else fail @invalid("'{word}' isn't a rank, such as 1")
 }
 
 fn Line.pair(self, a: Str, b: Str, ids: Map<Text, Id>) -> Link {

@@ -14,6 +14,7 @@ test "reads every kind of line, in any order" {
     at 6s repeat 100%
     at 7s delay 0ms 1s
     at 8s late 50% 1m
+    at 8s rank desk -3
     interval 50ms
     lifetime 2s
     end 8s
@@ -33,6 +34,7 @@ test "reads every kind of line, in any order" {
     Event { at: 6000, change: :repeat(1.0), words: "repeat 100%" },
     Event { at: 7000, change: :delay(Delay { least: 0, most: 1000 }), words: "delay 0ms 1s" },
     Event { at: 8000, change: :late(Lateness { chance: 0.5, most: 60_000 }), words: "late 50% 1m" },
+    Event { at: 8000, change: :rank(1, -3), words: "rank desk -3" },
   ]
 }
 
@@ -63,6 +65,10 @@ test complaint {
   "link a z"                  => "there's no device named 'z'"
   "cut a c"                   => "there's no link between 'a' and 'c'"
   "split"                     => "expected 'split NAME...'"
+  "rank"                      => "expected 'rank NAME NUMBER'"
+  "at 1s rank a 1 2"          => "expected 'rank NAME NUMBER'"
+  "rank z 1"                  => "there's no device named 'z'"
+  "rank a good"               => "'good' isn't a rank, such as 1"
   "explode a"                 => "unknown word 'explode'"
   "at 1s"                     => "expected 'at TIME CHANGE'"
   "at 1s link a c"            => "'link' can't come after 'at'"

@@ -2,7 +2,7 @@
 // choose.
 import random
 import ./hall { Hall }
-import ./layout { Change, Event, Layout, Link }
+import ./layout { Event, Layout, Link }
 import ./network { Network, Ticket, choices_at }
 import ./offers { Course, Id, Millis, Route, courses }
 import ./timing { Timing }
@@ -203,7 +203,7 @@ fn Simulation.run_phase(
 
   start = @network.now
   @last_switch = start
-  for event in events { @apply(event.change) }
+  @apply(events)
   for id in 0..@routes.size {
     invariant @network.now == start and @last_switch == start
     invariant every seen in 0..id {
@@ -251,13 +251,20 @@ fn judge(
   :settled(last_switch)
 }
 
-fn Simulation.apply(edit self, change: Change) {
-  @hall.apply(change)
-  match change {
-    :crash(id) => @network.crash(id)
-    :restart(id) => @network.restart(id)
-    :cut(_) | :mend(_) | :split(_) | :heal | :loss(_) | :repeat(_) | :delay(_) | :late(_) => {}
+// Applies the events of one moment.
+fn Simulation.apply(edit self, events: [Event]) {
+  for event in events {
+    @hall.apply(event.change)
+    match event.change {
+      :crash(id) => @network.crash(id)
+      :restart(id) => @network.restart(id)
+      :rank(_, _) => {}
+      :cut(_) | :mend(_) | :split(_) | :heal | :loss(_) | :repeat(_) | :delay(_) | :late(_) => {}
+    }
   }
+
+  // Ranks come last, so that one that's replaced at the same moment leaves no mark on its device.
+  for id, rank in @hall.ranks { @network.set_rank(id, rank) }
 }
 
 // Tasks that are due at `end` itself are left for the next phase.

@@ -239,9 +239,7 @@ test "a run doesn't depend on the order of the devices and links, or on being tr
 
 const pair = "device desk id 1 rank 1; device amp id 2 rank 2; link desk amp"
 
-fn Simulation.apply_lines(edit self, lines: Str) {
-  for event in layout_of("{pair}; {lines}").events { @apply(event.change) }
-}
+fn Simulation.apply_lines(edit self, lines: Str) { @apply(layout_of("{pair}; {lines}").events) }
 
 // The desk and the amp, which send nothing unless a test has them do so.
 fn quiet_pair(lines: Str, seed: u64 = 1) -> Simulation {
