@@ -77,7 +77,7 @@ fn Model.expect_right(self, outcome: Outcome) {
 // Makes a random change to the model, and returns it in a layout's words.
 fn Model.disturb(edit self, edit rng: random.Rng) -> Text {
   id = rng.below(@ranks.size)
-  match rng.below(8) {
+  match rng.below(11) {
     0 => {
       @is_up[id] = false
       "crash d{id}"
@@ -100,11 +100,18 @@ fn Model.disturb(edit self, edit rng: random.Rng) -> Text {
 
       "split d{side[0]} d{side[1]} d{side[2]}"
     }
+    8..=10 => @change_rank(edit rng)
     else => {
       @is_cut = @wires.map(_ => false)
       "heal"
     }
   }
+}
+
+fn Model.change_rank(edit self, edit rng: random.Rng) -> Text {
+  id = rng.below(@ranks.size)
+  @ranks[id] = rng.between(-1, 4)
+  "rank d{id} {@ranks[id]}"
 }
 
 fn all_pairs(count: Size) -> List<(Int, Int)> {
@@ -180,6 +187,67 @@ test "a random layout settles after a random burst of trouble" (seed: u64) {
       models[outcome.start].expect_right(outcome)
     }
   }
+}
+
+fn draw_model(edit rng: random.Rng) -> Model {
+  count = rng.between(2, 7)
+  Model(List.filled_by(count, _ => rng.below(4)), all_pairs(count).filter(_ => rng.chance(0.45)))
+}
+
+fn Model.best_clock_for(self, id: Int) -> Int? {
+  links = @distances()
+  List
+    .filled_by(@ranks.size, other => other)
+    .filter(other => links[id][other] < unreachable)
+    .min_by(other => (@ranks[other], other))
+}
+
+test "a new rank in a settled hall changes a reference only where another clock is now best" (
+  seed: u64,
+) {
+  set_time_limit(120s)
+  var rng = random.new(seed)
+  var model = draw_model(edit rng), models: List<Model> = [model], changes = List<Text>()
+  weather = weathers[rng.below(weathers.size)]
+  for _ in 0..3 {
+    changes.push(model.change_rank(edit rng))
+    models.push(model)
+  }
+
+  var lifetime = 1
+  for stage in models {
+    lifetime = max(lifetime, Timing.of(layout_file.parse(stage.layout_text() + weather)).lifetime)
+  }
+
+  var text = "{models[0].layout_text()}{weather}\n"
+  for index, change in changes { text.add("at {3 * lifetime * (index + 1)}ms {change}\n") }
+  expect Timing.of(layout_file.parse(text)).lifetime == lifetime
+
+  outcomes = run_text(text, seed, is_traced: true).outcomes
+  for phase in 1..models.size {
+    models[phase].expect_settled(outcomes[phase])
+    for switch in outcomes[phase].switches {
+      best = models[phase].best_clock_for(switch.device)
+      if best == models[phase - 1].best_clock_for(switch.device) {
+        expect switch.route?.reference == best
+      }
+    }
+  }
+}
+
+test "ranks that are given at 0s run just as if the device lines gave them" (seed: u64) {
+  var rng = random.new(seed)
+  var model = draw_model(edit rng)
+  var text = model.layout_text(), others = ""
+  for _ in 0..6 {
+    change = model.disturb(edit rng)
+    text.add("{change}\n")
+    if not change.starts_with("rank") { others.add("{change}\n") }
+  }
+
+  var changed = run_text(text, seed, is_traced: true)
+  changed.outcomes[0].events.retain(event => event.change is not :rank(_, _))
+  expect changed == run_text(model.layout_text() + others, seed, is_traced: true)
 }
 
 test "a long chain settles, on links that are as slow as they can be" {

@@ -2,21 +2,27 @@
 # Runs layouts far larger than a concert hall's through the built program, $PROGRAM.
 set -e
 
-# Reads links as pairs of numbers, and runs them on a bad network whose reference, d0, crashes.
+# Reads links as pairs of numbers, and runs them on a bad network whose reference, d0, crashes or
+# gets worse.
 check() {
   name=$1
   count=$2
   {
     awk -v count="$count" 'BEGIN { for (i = 0; i < count; i++) print "device d" i, "id", i, "rank 1" }'
     awk '{ print "link d" $1, "d" $2 }'
-    printf 'loss 5%%\nrepeat 5%%\nlate 1%% 20s\nat 20s crash d0\n'
+    printf 'loss 5%%\nrepeat 5%%\nlate 1%% 20s\n'
   } > "$name"
-  "$PROGRAM" "$name" > "$name.out"
+  echo 'at 20s crash d0' | cat "$name" - | "$PROGRAM" - > "$name.out"
 
   # Everyone names d0, and then everyone else names d1.
   test "$(grep -c 'Settled after' "$name.out")" = 2
   test "$(grep -cE '^  d[0-9]+ +d0 ' "$name.out")" = "$count"
   test "$(grep -cE '^  d[0-9]+ +d1 ' "$name.out")" = "$((count - 1))"
+
+  # A clock that only gets worse ends up naming d1 too.
+  echo 'at 20s rank d0 2' | cat "$name" - | "$PROGRAM" - > "$name.out"
+  test "$(grep -c 'Settled after' "$name.out")" = 2
+  test "$(grep -cE '^  d[0-9]+ +d1 ' "$name.out")" = "$count"
 }
 
 awk 'BEGIN { for (i = 1; i < 100; i++) print i - 1, i }' | check chain 100
