@@ -37,6 +37,7 @@ pub type Device {
   // One that has no links is the device's own clock, at a better rank that it used to announce.
   pub readonly offers: List<Offer>,
 }
+  claim if @sightings.is_empty() { @offers.is_empty() }
   claim every offer in @offers { is_better(offer.route, own_route(@clock)) }
   claim every offer in @offers {
     route = offer.route
@@ -52,12 +53,30 @@ pub fn Device.new(clock: Clock, lifetime: Millis, boot: Size = 0) -> Device {
 
 pub fn own_route(clock: Clock) -> Route { Route { clock, links: 0, via: clock.id } }
 
+// Whether, from `now` until `until`, the device has a route as good as `clock` from `links` away.
+pub spec fn Device.can_match(self, clock: Clock, links: Int, until: Int, now: Int) -> Bool {
+  until <= now or is_as_good(own_route(@clock), clock, links) or any offer in @offers {
+    is_as_good(offer.route, clock, links) and until <= offer.expires
+  }
+}
+
 // Others may follow a device on the strength of its old rank for one more lifetime, and following
 // one of them could close a circle. So it keeps that rank as an offer, which others have to beat.
 pub fn Device.set_rank(edit self, rank: Int, now: Millis) {
   claim @clock == Clock { rank, id: old @clock.id }
   claim @lifetime == old @lifetime and @boot == old @boot and identical(@sightings, old @sightings)
   claim if rank == old @clock.rank { identical(self, old self) }
+
+  // Only the old rank is added, and nothing is dropped unless what's left is as good for as long.
+  claim every offer in @offers {
+    (old @offers).has(offer)
+      or (offer.route == own_route(old @clock) and offer.expires == now + @lifetime)
+  }
+
+  claim @sightings.is_empty() or @can_match(old @clock, 0, now + @lifetime, now)
+  claim every offer in old @offers {
+    @can_match(offer.route.clock, offer.route.links, offer.expires, now)
+  }
 
   if rank == @clock.rank { return }
   former = Offer { route: own_route(@clock), expires: now + @lifetime }

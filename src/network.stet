@@ -112,11 +112,12 @@ pub type Network {
   }
 
 // Whether, from `now` until `time`, a station will either follow nobody or do at least as well as
-// `clock` from `links` away.
+// `clock` from `links` away. Until it has heard from someone, it's free to drop its own rank.
 spec fn stands_behind(station: Station, clock: Clock, links: Int, time: Int, now: Int) -> Bool {
   time <= now
     or waits_until(station, time)
-    or is_as_good(own_route(station.device.clock), clock, links)
+    or (not station.device.sightings.is_empty()
+      and is_as_good(own_route(station.device.clock), clock, links))
     or any offer in station.device.offers {
       is_as_good(offer.route, clock, links) and time <= station.started + offer.expires
     }
@@ -254,6 +255,13 @@ pub fn Network.restart(edit self, id: Id) {
 // Changes a device's rank, whether it's down or running.
 pub fn Network.set_rank(edit self, id: Id, rank: Int) {
   require id < @stations.size
+
+  claim @now == old @now and identical(@past, old @past) and @stations.size == old @stations.size
+  claim every other, station in @stations {
+    other == id or identical(station, (old @stations)[other])
+  }
+
+  claim @stations[id].device.clock.rank == rank and @stations[id].is_up == old @stations[id].is_up
 
   edit station = @stations[id]
   station.device.set_rank(rank, @now - station.started)

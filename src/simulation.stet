@@ -253,7 +253,11 @@ fn judge(
 
 // Applies the events of one moment.
 fn Simulation.apply(edit self, events: [Event]) {
+  claim @network.now == old @network.now
+
   for event in events {
+    invariant every id, station in @network.stations { station.is_up == @hall.is_up[id] }
+
     @hall.apply(event.change)
     match event.change {
       :crash(id) => @network.crash(id)
@@ -264,7 +268,14 @@ fn Simulation.apply(edit self, events: [Event]) {
   }
 
   // Ranks come last, so that one that's replaced at the same moment leaves no mark on its device.
-  for id, rank in @hall.ranks { @network.set_rank(id, rank) }
+  for id, rank in @hall.ranks {
+    invariant every other, station in @network.stations { station.is_up == @hall.is_up[other] }
+    invariant every done in 0..id {
+      @network.stations[done].device.clock.rank == @hall.ranks[done]
+    }
+
+    @network.set_rank(id, rank)
+  }
 }
 
 // Tasks that are due at `end` itself are left for the next phase.
