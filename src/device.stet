@@ -67,6 +67,10 @@ pub fn Device.set_rank(edit self, rank: Int, now: Millis) {
   claim @lifetime == old @lifetime and @boot == old @boot and identical(@sightings, old @sightings)
   claim if rank == old @clock.rank { identical(self, old self) }
 
+  // A device stays with another's clock unless its own has become better.
+  spec chosen = (old self).choice(now)
+  claim if chosen.links > 0 and is_better(chosen, own_route(@clock)) { @choice(now) == chosen }
+
   // Only the old rank is added, and nothing is dropped unless what's left is as good for as long.
   claim every offer in @offers {
     (old @offers).has(offer)

@@ -30,6 +30,9 @@ pub spec fn Station.choice_at(self, time: Int) -> Course? {
 
 data Packet { to: Id, message: Message, news: News }
 
+// A clock at a rank that it had until the true time `until`.
+pub data FormerRank { clock: Clock, until: Millis }
+
 pub type Network {
   pub readonly lifetime: Millis,
   pub readonly now: Millis,
@@ -39,6 +42,9 @@ pub type Network {
 
   // For each millisecond that has gone by, what each device was following as it ended.
   pub readonly past: ProofOnly<List<List<Course?>>>,
+
+  // Every rank that a device has given up.
+  pub readonly former_ranks: ProofOnly<List<FormerRank>> = proof_only([]),
 }
   claim @past.size == @now
   claim every station in @stations { 0 <= station.started <= @now }
@@ -81,6 +87,25 @@ pub type Network {
     recipient = @stations[packet.to]
     packet.message.for_boot != recipient.device.boot or every made in packet.message.announcements {
       is_within_life(packet.news, made.clock, recipient.started + made.expires, @lifetime)
+    }
+  }
+
+  // Nor is any more than a lifetime after the clock last had the rank that it gives.
+  claim every former in @former_ranks { former.until <= @now }
+  claim every station in @stations {
+    every offer in station.device.offers {
+      had_rank(
+        @stations,
+        @former_ranks,
+        offer.route.clock,
+        station.started + offer.expires - @lifetime,
+      )
+    }
+  }
+  claim every _, packet in @in_flight {
+    recipient = @stations[packet.to]
+    packet.message.for_boot != recipient.device.boot or every made in packet.message.announcements {
+      had_rank(@stations, @former_ranks, made.clock, recipient.started + made.expires - @lifetime)
     }
   }
 
@@ -139,6 +164,17 @@ spec fn is_within_life(news: [Int], clock: Clock, time: Int, lifetime: Int) -> B
   clock.id < news.size and time <= news[clock.id] + lifetime
 }
 
+// Whether `clock` gives the rank that its device has now, or one that it had at `since` or later.
+pub spec fn had_rank(
+  stations: [Station],
+  former_ranks: [FormerRank],
+  clock: Clock,
+  since: Int,
+) -> Bool {
+  (clock.id < stations.size and stations[clock.id].device.clock == clock)
+    or any former in former_ranks { former.clock == clock and former.until >= since }
+}
+
 // Powers on one device for each rank. A device's identity is its position.
 pub fn Network.new(ranks: [Int], lifetime: Millis) -> Network {
   no_news: News = proof_only(List.filled(ranks.size, never_heard))
@@ -165,7 +201,15 @@ pub fn Network.choice(self, id: Id) -> Route? {
     route.clock.id < @stations.size and @now < @stations[id].news[route.clock.id] + @lifetime
   }
 
-  claim if result is some(route) and route.links == 0 { route.clock.id == id and route.via == id }
+  // A rank counts only for a lifetime after its clock has given it up.
+  claim if result is some(route) {
+    had_rank(@stations, @former_ranks, route.clock, @now - @lifetime + 1)
+  }
+
+  // A device never follows its own clock by way of a neighbor.
+  claim if result is some(route) and (route.links == 0 or route.clock.id == id) {
+    route.course() == Course { reference: id, links: 0, via: id }
+  }
 
   station = @stations[id]
   if station.is_up { station.device.choice(@now - station.started) } else { none }
@@ -263,8 +307,33 @@ pub fn Network.set_rank(edit self, id: Id, rank: Int) {
 
   claim @stations[id].device.clock.rank == rank and @stations[id].is_up == old @stations[id].is_up
 
+  former = FormerRank { clock: @stations[id].device.clock, until: @now }
+  if rank != former.clock.rank { @former_ranks = proof_only(@former_ranks + [former]) }
+
+  spec before = @stations
   edit station = @stations[id]
   station.device.set_rank(rank, @now - station.started)
+
+  // Each device still stands behind the offers that it has made, and there are no new ones.
+  prove every holder in before {
+    every offer in holder.device.offers {
+      route = offer.route
+      route.links == 0
+        or stands_behind(
+          @stations[route.via],
+          route.clock,
+          route.links - 1,
+          holder.started + offer.expires,
+          @now,
+        )
+    }
+  }
+
+  prove every other, holder in @stations {
+    holder.started == before[other].started and every offer in holder.device.offers {
+      offer.route.links == 0 or before[other].device.offers.has(offer)
+    }
+  }
 }
 
 // A device follows a neighbor only if that one follows nobody, or has a strictly better route.
