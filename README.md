@@ -57,6 +57,15 @@ Times are whole milliseconds, written as `250ms`, `1.5s` or `2m`.
 | `delay 1ms 5ms` | The least and most time that a message takes. This is the default. |
 | `late 1% 20s` | How many messages are held up, and for how long at most. None by default. |
 
+A GPS clock that loses its satellites keeps running as a worse clock, and later recovers:
+
+    at 5s rank gps 7
+    at 20s rank gps 1
+
+Each phase is judged by the ranks that devices have in it, and a rank that's given at 0s is as if the
+`device` line gave it. Reports show no ranks, so a new rank alone isn't a switch. A device is right if
+it has the right reference, neighbor and count of links, whichever of that reference's ranks it has heard.
+
 ## Surveys
 `--survey` finds which one device or cable can stop the show. It takes the hall as it is at power on,
 and leaves out later events and `end`. It crashes and restarts each running device, and cuts and mends
@@ -122,6 +131,9 @@ They're in src/device.stet and src/offers.stet.
   that it has. So a deadline can only move earlier as it's relayed, and a late message shows as late.
 - **Restarting.** A restarted device stays on its own clock for one lifetime, until everything that
   it relayed before has expired.
+- **Changing rank.** Announcements that were already sent keep the old rank, and expire as usual. So for
+  one lifetime after its rank gets worse, a device follows only a clock that beats its old rank, or it
+  might follow one of its own followers. It ignores announcements of its own clock.
 
 ## The default lifetime
 A dead clock stays in control for up to one lifetime. The lifetime that a phase needs is cautious: it
@@ -147,29 +159,34 @@ With a long enough lifetime, being right until a phase ends counts as settled, h
 ## What's proved and what's tested
 The proofs cover calls that return. They don't rule out a panic, or a run that never ends.
 
-**Proved of the devices,** for any number of them and any order of sending, delivery, loss, crashes and
-restarts, given that all timers run at the same rate and boot counts survive a crash:
+**Proved of the devices,** for any number of them and any order of sending, delivery, loss, crashes,
+restarts and changes of rank, given that all timers run at the same rate and boot counts survive a crash:
 - A device follows another's clock only if a chain of messages that left that clock less than one
   lifetime ago has reached it. So no delay, repeat or relaying revives an expired announcement.
+- One lifetime after a clock gives up a rank, no device follows it by that rank, unless it has it again.
 - Devices never follow one another in a circle, even for a moment.
 - A device picks the best of its own clock and the live announcements that it holds, by rank, then id,
-  then links, then the lower neighbor. It keeps each live announcement that it accepts, unless it has
-  one as good for as long.
-- A device's message to a neighbor that it has heard from has its own clock and every live announcement
-  that it holds, and nothing that it doesn't hold.
+  then links, then the lower neighbor. An old rank that it's waiting out counts as one of those. It keeps
+  each live announcement of another's clock that it accepts, unless it has one as good for as long.
+- A device's message to a neighbor that it has heard from has its own clock, at just the rank that it has
+  now, and every live announcement that it holds of another's, and nothing that it doesn't hold.
+- At the moment that a device's rank changes, it keeps its route to another's clock, unless its own is
+  now better.
 
-**Proved of the routes that a run is judged by,** for any wiring, cuts and crashes (src/segments.stet):
+**Proved of the routes that a run is judged by,** for any wiring, ranks, cuts and crashes (src/segments.stet):
 - Every running device in a segment has the same reference, which is a running device in that segment.
 - No clock in the segment has a better rank, or the same rank and a lower id.
 - Going from neighbor to neighbor reaches the reference over working links, in the number of links
   given. No path is shorter, and none as short starts at a lower neighbor.
-- The wiring that they're worked out from starts as the layout's, and each crash, restart, cut, mend,
-  split and heal changes it as it should.
+- The wiring and ranks that they're worked out from start as the layout's, and each crash, restart, rank,
+  cut, mend, split and heal changes them as it should.
 
 **Proved of a run,** for any layout and seed (src/simulation.stet):
 - A phase is only called settled or right if every device had just those routes, at the end of every
   millisecond from the time given until the phase ended. No switch or expiry in that time goes unseen.
-  That doesn't show that they'd have stayed right in a longer run.
+  That doesn't show that they'd have stayed right in a longer run. Routes are compared by reference,
+  neighbor and links.
+- Devices have the ranks that their phase is judged by, through crashes and restarts.
 - If the lifetime is shorter than a phase needs, it's only called settled once devices have stayed
   right for the lifetime that it needs.
 - The routes given for a phase, settled or not, are the devices' own choices in its last millisecond.
@@ -202,6 +219,8 @@ for a survey.
   that it will. Runs are compared with a separate slow model, on every wiring of four devices and on
   random layouts with random trouble. The command also checks this in every run, and reports what it
   finds.
+- That in a settled hall, a change of rank that leaves the same clock best changes no device's reference,
+  and that a rank that's given at 0s runs as if the `device` line gave it.
 - That each change is applied at its time and in its order, and when a phase that hasn't settled is
   called "NOT STABLE" and not "Still settling".
 - That devices announce at each interval, how often messages are lost, repeated and held up, and how
