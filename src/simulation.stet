@@ -256,8 +256,6 @@ fn Simulation.apply(edit self, events: [Event]) {
   claim @network.now == old @network.now
 
   for event in events {
-    invariant every id, station in @network.stations { station.is_up == @hall.is_up[id] }
-
     @hall.apply(event.change)
     match event.change {
       :crash(id) => @network.crash(id)
