@@ -157,19 +157,21 @@ With a long enough lifetime, being right until a phase ends counts as settled, h
 `end` less than one lifetime after the last event can miss a message that's still on its way.
 
 ## What's proved and what's tested
-The proofs cover calls that return. They don't rule out a panic, or a run that never ends.
+The proofs don't rule out a panic, or a run that never ends. Nor do they show that devices ever settle.
+That, and the steps that join the proved parts, are under "Only tested" below.
 
 **Proved of the devices,** for any number of them and any order of sending, delivery, loss, crashes,
 restarts and changes of rank, given that all timers run at the same rate and boot counts survive a crash:
-- A device follows another's clock only if a chain of messages that left that clock less than one
-  lifetime ago has reached it. So no delay, repeat or relaying revives an expired announcement.
-- One lifetime after a clock gives up a rank, no device follows it by that rank, unless it has it again.
+- A device follows another's clock only if it has heard, directly or through others, a message that the
+  clock sent less than one lifetime ago. So no delay, repeat or relaying revives an expired announcement.
+- A device follows a clock only at a rank that the clock has now, or gave up less than one lifetime ago.
 - Devices never follow one another in a circle, even for a moment.
 - A device picks the best of its own clock and the live announcements that it holds, by rank, then id,
-  then links, then the lower neighbor. An old rank that it's waiting out counts as one of those. It keeps
-  each live announcement of another's clock that it accepts, unless it has one as good for as long.
-- A device's message to a neighbor that it has heard from has its own clock, at just the rank that it has
-  now, and every live announcement that it holds of another's, and nothing that it doesn't hold.
+  then links, then the lower neighbor. While it waits out an old rank, its own clock counts at that rank.
+- A device keeps each live announcement of another's clock that it's given, unless it has something as
+  good for as long. That doesn't cover its wait after a restart, or a message meant for an earlier boot.
+- Once a device has heard from a neighbor, each message to that neighbor announces its own clock, at its
+  present rank only. It relays every live announcement that it holds of other clocks, and makes none up.
 - At the moment that a device's rank changes, it keeps its route to another's clock, unless its own is
   now better.
 
@@ -191,19 +193,20 @@ restarts and changes of rank, given that all timers run at the same rate and boo
   right for the lifetime that it needs.
 - The routes given for a phase, settled or not, are the devices' own choices in its last millisecond.
 - The phases cover the whole run. It only passes if the last one is settled and none is unstable.
-- A message that arrives is handed over unless its link is cut or its recipient is down.
+- A message that arrives is passed on for delivery, unless its link is cut or its recipient is down.
 
 **Proved of the default lifetime,** for any layout, given its phases and what each needs (src/timing.stet):
-- It's the most that any phase counts for, and it's the one in use unless the layout sets its own.
+- It's the most that any phase counts for, and it's chosen unless the layout sets its own.
 - It's as long as each phase needs, or else longer than that phase lasts. The last phase always gets
   what it needs.
 
-**Proved of a survey,** given the hall at power on (src/faults.stet and src/survey.stet):
+**Proved of a survey,** given the hall at power on and the hall with each fault (src/faults.stet and
+src/survey.stet):
 - It has just one trial for each running device and each link that can carry messages, and no others.
 - A trial's fault counts as a single point of failure exactly when it parts two devices that were in one
   segment and are both still running.
-- The stranded are just those running devices of the fault's segment that aren't in the piece whose
-  reference is given.
+- The stranded are just the running devices of the fault's segment that are cut off from the row's
+  reference.
 - It passes exactly when power on, every fault and every repair were called settled.
 
 **Proved of the report** (src/report.stet): a survey's last line begins "Passed." if it passed, and
@@ -219,8 +222,12 @@ for a survey.
   that it will. Runs are compared with a separate slow model, on every wiring of four devices and on
   random layouts with random trouble. The command also checks this in every run, and reports what it
   finds.
-- That in a settled hall, a change of rank that leaves the same clock best changes no device's reference,
-  and that a rank that's given at 0s runs as if the `device` line gave it.
+- That in a hall that has long been settled, with the lifetime that it needs, one change of rank that
+  leaves the same clock best changes no device's reference. If two clocks get worse within a lifetime,
+  a device can briefly switch.
+- That a rank that's given at 0s runs as if the `device` line gave it.
+- That the simulation gives devices the chosen lifetime and each message that's passed on for delivery,
+  and changes a rank without a reboot.
 - That each change is applied at its time and in its order, and when a phase that hasn't settled is
   called "NOT STABLE" and not "Still settling".
 - That devices announce at each interval, how often messages are lost, repeated and held up, and how
@@ -228,9 +235,10 @@ for a survey.
 - That `--trace` lists every switch. It's compared with looking at each device in every millisecond.
 - Reading layouts, which includes putting devices in order of id.
 - Dividing a layout into phases, the lifetime that each needs, its time to settle, and the default end.
-- A survey's hall at power on, its advised lifetime, each row's main piece, times and counts, and the
-  order of the rows. Surveys of random layouts are compared with the slow model, and each of their rows
-  with a replay of it as a layout.
+- That a survey applies the fault that each row names, both to find who's stranded and in its trial, and
+  then repairs it. Also its hall at power on, its advised lifetime, each row's main piece, times and
+  counts, and the order of the rows. Surveys of random layouts are compared with the slow model, and
+  each of their rows with a replay of it as a layout.
 - The exit code and the rest of the report's text, including the warning and the last line's counts.
 
 A grid of 400 devices takes about 3 seconds to simulate, and one of 2,000 with 5% loss and a crash about
