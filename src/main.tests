@@ -871,3 +871,79 @@ test "a change of rank needs a whole number" with scenarios {
       == refused("line 2: '1.5' isn't a rank, such as 1")
   })
 }
+
+fn sample_hall_without_events() -> Text {
+  hall_layout.utf8_lossy().lines().filter(line => not line.starts_with("at ")).join("\n")
+}
+
+// The monitors lose the master at 10.761s.
+test "a change that does nothing doesn't hide a failure" with scenarios {
+  expected = """
+    6 devices and 6 links, with seed 1.
+    Devices announce every 100ms, and an announcement lasts 500ms.
+    That may be too short for this layout. A lifetime of 2.55s is advised.
+
+    At 0s: power on, loss 5%, repeat 2%, late 1% 20s
+      Settled after 3.462s.
+      device     reference  via       links
+      master     master     -             0
+      desk       master     master        1
+      left-amp   master     desk          2
+      right-amp  master     desk          2
+      stagebox   master     left-amp      3
+      monitors   master     stagebox      4
+
+    At 8s: heal
+      NOT STABLE: devices were wrong after they'd had time to settle. At 20s:
+      device     reference  via       links
+      master     master     -             0
+      desk       master     master        1
+      left-amp   master     desk          2
+      right-amp  master     desk          2
+      stagebox   master     left-amp      3
+      monitors   master     stagebox      4
+
+    Messages: 2,400 sent, 125 lost, 41 repeated, 20 late.
+    FAILED. The run ended at 20s.
+
+    """
+  with_tool(() => {
+    input = "{sample_hall_without_events()}\nlifetime 500ms\nend 20s\nat 8s heal"
+    expect run_command("-", input: input) == CommandResult { exit_code: 1, stdout: expected }
+  })
+}
+
+test "changes that do nothing hide no failure if they come in a row, or cancel out" with scenarios {
+  lines = """
+    lifetime 500ms; end 20s; at 7s rank master 1
+    at 8s cut desk left-amp; at 8s mend desk left-amp; at 9s loss 5%
+    """
+  expected = """
+    6 devices and 6 links, with seed 1.
+    Devices announce every 100ms, and an announcement lasts 500ms.
+    That may be too short for this layout. A lifetime of 2.55s is advised.
+    At 0s: power on, loss 5%, repeat 2%, late 1% 20s
+      Settled after 3.462s.
+    At 7s: rank master 1
+      Right after 0s, but not yet for the 2.55s that it takes to count as settled.
+    At 8s: cut desk left-amp, mend desk left-amp
+      Right after 0s, but not yet for the 2.55s that it takes to count as settled.
+    At 9s: loss 5%
+      NOT STABLE: devices were wrong after they'd had time to settle. At 20s:
+    Messages: 2,400 sent, 125 lost, 41 repeated, 20 late.
+    FAILED. The run ended at 20s.
+    """
+  with_tool(() => {
+    expect outline(sample_hall_without_events(), lines)
+      == CommandResult { exit_code: 1, stdout: expected }
+  })
+}
+
+// Here the monitors' only lapse begins and ends at 14.092s.
+test "a change that does nothing doesn't hide a lapse in its own millisecond" with scenarios {
+  with_tool(() => {
+    input = "{sample_hall_without_events()}\nlifetime 500ms\nend 20s\nat 14.092s heal"
+    result = run_command("- --seed 79", input: input)
+    expect result.exit_code == 1 and result.stdout.contains("At 14.092s: heal\n  NOT STABLE")
+  })
+}
