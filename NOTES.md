@@ -1,7 +1,9 @@
 # Notes
 
 ## Open questions
-None.
+- Should a lapse that's mended in the same millisecond count? It does now. A phase looks at every device
+  before the messages that are due at its start, so it may see such a lapse where a run without that
+  phase wouldn't. With too short a lifetime, a change that does nothing can thus, rarely, fail a run.
 
 ## Rules that must always hold
 1. Once things settle, every device in a connected segment names the same reference.
@@ -25,6 +27,7 @@ None.
 13. In a hall that has long been settled, with the lifetime that it needs, a change of rank that leaves
     the same clock best in its segment changes no device's reference.
 14. The rules for a change of rank have no bearing on a layout without one.
+15. A change that does nothing gives devices no more time to settle.
 
 ## Other rules that a user would notice
 - All devices share one interval and one lifetime.
@@ -55,8 +58,11 @@ None.
   only if the layout sets a shorter one.
 - A layout is refused if any phase, however brief, needs more than the longest time that can be
   written, which is about 36,000 years.
-- Devices get two lifetimes to settle after a change. If that phase needs a longer lifetime than the
-  layout sets, the one that it needs is used for this, and in the last phase for the run's end.
+- Devices get two lifetimes to settle after a phase that does something. If that phase needs a longer
+  lifetime than the layout sets, the one that it needs is used for this, and in the last phase for the
+  run's end.
+- A phase that does nothing is judged only by what happens in it, from its first millisecond. So it can
+  be settled after an unstable one, and it still counts as the last event for the default end.
 - With the lifetime that a phase needs, being right until it ends counts as settled, however briefly.
   With a shorter one, devices have to stay right for the one that's needed, which can miss a rare lapse.
 - An earlier phase that's cut short doesn't fail a run, which still exits with 0. The last line counts

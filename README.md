@@ -25,6 +25,12 @@ was wrong after it had had time to settle. If the lifetime is shorter than a pha
 may be right only now and then. So they have to stay right for the lifetime that's needed, and until
 they have, the report says "Right after" and not "Settled after".
 
+A phase after power on does nothing if it restarts no device, and its changes together leave the running
+devices, ranks, cut links, loss, repeat, delay and late as they were. It brings no more time to settle:
+its time runs out when that of the phase before it does. "Settled after" and "Right after" still count
+from its own start. Any other phase gets the usual two lifetimes, however harmless its changes, so a new
+rank for a clock that nobody follows can still excuse a lapse that comes soon after it.
+
 A phase that's cut short by the next event doesn't fail the run, but the last line counts those that
 say "Still settling":
 

@@ -134,8 +134,8 @@ pub fn run(layout: Layout, timing: Timing, seed: u64, is_traced: Bool = false) -
     }
 
     end = phases.get(index + 1)?.start else timing.end
-    (to_settle, to_confirm) = (timing.time_to_settle(index), timing.time_to_confirm(index))
-    outcomes.push(simulation.run_phase(phase.events, end, to_settle, to_confirm))
+    (deadline, to_confirm) = (timing.deadlines[index], timing.time_to_confirm(index))
+    outcomes.push(simulation.run_phase(phase.events, end, deadline, to_confirm))
   }
 
   Run { outcomes, traffic: simulation.traffic }
@@ -179,7 +179,7 @@ fn Simulation.run_phase(
   edit self,
   events: [Event],
   end: Millis,
-  time_to_settle: Millis,
+  deadline: Millis,
   time_to_confirm: Millis,
 ) -> Outcome {
   claim result.start == old @network.now and result.end == end and end == @network.now
@@ -191,8 +191,8 @@ fn Simulation.run_phase(
 
   // A phase is only called settled or right if every device was, from the time given until its end.
   claim if result.verdict is :settled(after) | :unconfirmed(after, _) {
-    0 <= after <= time_to_settle
-      and (after == 0 or result.start + after < end)
+    0 <= after
+      and (after == 0 or (result.start + after <= deadline and result.start + after < end))
       and result.routes == courses(result.right_routes)
       and every time in result.start + after..end {
         @network.past[time] == courses(result.right_routes)
@@ -202,10 +202,9 @@ fn Simulation.run_phase(
   claim if result.verdict is :settled(after) { end - (result.start + after) >= time_to_confirm }
 
   start = @network.now
-  @last_switch = start
   @apply(events)
   for id in 0..@routes.size {
-    invariant @network.now == start and @last_switch == start
+    invariant @network.now == start
     invariant every seen in 0..id {
       @is_watching(seen) and @routes[seen] == @network.stations[seen].choice_at(start)
     }
@@ -220,9 +219,9 @@ fn Simulation.run_phase(
   verdict = judge(
     @routes,
     courses(right_routes),
-    @last_switch - start,
+    if @last_switch >= start { @last_switch - start } else { none },
     end - start,
-    time_to_settle,
+    deadline - start,
     time_to_confirm,
   )
   switches = replace(edit @switches, [])
@@ -230,25 +229,29 @@ fn Simulation.run_phase(
 }
 
 // Each device has just one right route, so a switch means that it was wrong before or is wrong now.
+// Times count from the phase's start, so the time to settle is negative if it had already run out.
 fn judge(
   routes: [Course?],
   right_routes: [Course?],
-  last_switch: Millis,
+  last_switch: Millis?,
   length: Millis,
   time_to_settle: Millis,
   time_to_confirm: Millis,
 ) -> Verdict {
-  spec is_right_in_time = routes == right_routes and last_switch <= time_to_settle
-  claim (result is :settled(_)) == (is_right_in_time and length - last_switch >= time_to_confirm)
+  spec is_right_in_time = routes == right_routes
+    and if last_switch is some(time) { time <= time_to_settle }
+  claim (result is :settled(_))
+    == (is_right_in_time and length - (last_switch else 0) >= time_to_confirm)
   claim (result is :settled(_) | :unconfirmed(_, _)) == is_right_in_time
 
-  if last_switch > time_to_settle { return :unstable }
+  if last_switch is some(time) and time > time_to_settle { return :unstable }
   if routes != right_routes {
     return if length <= time_to_settle { :unfinished } else { :unstable }
   }
 
-  if length - last_switch < time_to_confirm { return :unconfirmed(last_switch, time_to_confirm) }
-  :settled(last_switch)
+  after = last_switch else 0
+  if length - after < time_to_confirm { return :unconfirmed(after, time_to_confirm) }
+  :settled(after)
 }
 
 // Applies the events of one moment.

@@ -84,11 +84,11 @@ test "a dead clock's stragglers do arrive, long after it has expired, and change
   simulation.start_announcing()
   phases = layout.phases()
   _ = simulation.run_phase(phases[0].events, 10_000, 6000, 0)
-  expect simulation.run_phase(phases[1].events, 13_000, 6000, 0).references() == [none, 3, 3, 3]
+  expect simulation.run_phase(phases[1].events, 13_000, 16_000, 0).references() == [none, 3, 3, 3]
 
   stragglers = simulation.arrivals_from(0)
   expect stragglers.size > 20 and stragglers.any(at => at > 25_000)
-  expect simulation.run_phase([], 40_000, 6000, 0).switches.is_empty()
+  expect simulation.run_phase([], 40_000, 16_000, 0).switches.is_empty()
   expect simulation.arrivals_from(0).is_empty()
 }
 
@@ -194,6 +194,15 @@ test verdict {
   false, 50, 60, 50  => :unfinished
 }
 
+test "once the time to settle has run out, a phase may settle, but only with no switch at all" {
+  right: Course? = Course { reference: 0, links: 0, via: 0 }
+  expect judge([right], [right], none, 50, -1, 50) == :settled(0)
+  expect judge([right], [right], none, 49, -1, 50) == :unconfirmed(0, 50)
+  expect judge([right], [right], 0, 50, 0, 50) == :settled(0)
+  expect judge([right], [right], 0, 50, -1, 50) == :unstable
+  expect judge([none], [right], none, 0, -1, 50) == :unstable
+}
+
 // The ring is advised a lifetime of 330ms, though 329ms does just as well.
 test "only a lifetime that may be too short has to be confirmed, and one that works is" (
   seed: u64,
@@ -207,6 +216,8 @@ test "only a lifetime that may be too short has to be confirmed, and one that wo
 test "devices get two of the advised lifetimes to settle, and no more" {
   expect run_ring("lifetime 1ms; end 660ms").outcomes[0].verdict == :unfinished
   expect run_ring("lifetime 1ms; end 661ms").outcomes[0].verdict == :unstable
+  expect run_ring("lifetime 1ms; at 600ms heal; end 660ms").outcomes[1].verdict == :unfinished
+  expect run_ring("lifetime 1ms; at 600ms heal; end 661ms").outcomes[1].verdict == :unstable
 }
 
 // Sets every condition and link that bears on the lifetime that's needed, at the time `at`.

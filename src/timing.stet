@@ -13,6 +13,7 @@ pub data Timing {
   lifetime: Period,
   advised_lifetime: Period,        // The default, which is used unless the layout sets its own.
   needed_lifetimes: List<Period>,  // What each phase's own wiring and conditions call for.
+  deadlines: List<Millis>,         // When each phase's time to settle runs out, or ran out.
   end: Time,
 }
 
@@ -27,21 +28,29 @@ pub fn Timing.of(layout: Layout) -> Timing uses nothing {
   }
 
   phases = layout.phases()
-  var hall = Hall(layout), needed_lifetimes = List<Period>()
+  var hall = Hall(layout), needed_lifetimes = List<Period>(), is_idle = List<Bool>()
   for phase in phases {
+    before = copy hall
     for event in phase.events { hall.apply(event.change) }
+    is_idle.push(does_nothing(phase, before, hall))
     needed_lifetimes.push(lifetime_for(hall, layout.interval))
   }
 
   advised_lifetime = advise_lifetime(phases, needed_lifetimes)
   lifetime = layout.lifetime else advised_lifetime
+  deadlines = set_deadlines(phases, is_idle, needed_lifetimes, lifetime)
 
   // By default the last phase gets its time to settle, and half as long again to show that it stays
   // settled.
   longer = max(lifetime, needed_lifetimes[needed_lifetimes.size - 1])
   last_event = layout.events.last()?.at else 0
   end = layout.end else Time.of(last_event + 3 * longer) else fail TooLong {}
-  Timing { lifetime, advised_lifetime, needed_lifetimes, end }
+  Timing { lifetime, advised_lifetime, needed_lifetimes, deadlines, end }
+}
+
+// A restart always does something, since the device forgets what it had heard.
+fn does_nothing(phase: Phase, before: Hall, after: Hall) -> Bool {
+  after == before and phase.events.all(event => event.change is not :restart(_))
 }
 
 // The most that any phase counts for. A brief phase counts for less than it needs, since it's
@@ -87,10 +96,23 @@ spec fn covers_every_phase(lifetime: Int, phases: [Phase], needs: [Period]) -> B
   }
 }
 
-// From the start of a phase until every device has to be right. It takes one lifetime for old
-// announcements to expire, and another for new ones to spread.
-pub fn Timing.time_to_settle(self, phase: Size) -> Millis {
-  2 * max(@lifetime, @needed_lifetimes[phase])
+// When every device has to be right. After a change, it takes one lifetime for old announcements to
+// expire, and another for new ones to spread.
+fn set_deadlines(
+  phases: [Phase],
+  is_idle: [Bool],
+  needs: [Period],
+  lifetime: Period,
+) -> List<Millis> {
+  require phases.size == is_idle.size == needs.size
+
+  var deadlines = List<Millis>()
+  for index, phase in phases {
+    usual = phase.start + 2 * max(lifetime, needs[index])
+    deadlines.push(if index > 0 and is_idle[index] { deadlines[index - 1] } else { usual })
+  }
+
+  deadlines
 }
 
 // How long devices have to stay right before a phase counts as settled. With too short a lifetime

@@ -29,20 +29,60 @@ test "the lifetime allows for distance, loss and delay" {
 
 test "a run gets time to settle after its last event, even if its lifetime is too short" {
   short = timing_with("lifetime 7ms; at 1s heal")
-  expect short
-    == Timing { lifetime: 7, advised_lifetime: 220, needed_lifetimes: [220, 220], end: 1660 }
-  expect short.time_to_settle(1) == 440
+  expect short == Timing {
+    lifetime: 7,
+    advised_lifetime: 220,
+    needed_lifetimes: [220, 220],
+    deadlines: [440, 440],
+    end: 1660,
+  }
+
+  expect timing_with("lifetime 7ms; at 1s restart a").deadlines == [440, 1000 + 440]
   long = timing_with("lifetime 1s")
-  expect long
-    == Timing { lifetime: 1000, advised_lifetime: 220, needed_lifetimes: [220], end: 3000 }
-  expect long.time_to_settle(0) == 2000
+  expect long == Timing {
+    lifetime: 1000,
+    advised_lifetime: 220,
+    needed_lifetimes: [220],
+    deadlines: [2000],
+    end: 3000,
+  }
+
   expect timing_with("end 5ms").end == 5
 }
 
 test "each phase gets the time that it needs, though the advice rides out a brief one" {
   timing = timing_with("lifetime 300ms; at 1s loss 50%; at 2s loss 0%")
-  expect List.filled_by(3, phase => timing.time_to_settle(phase)) == [600, 8040, 600]
+  expect timing.deadlines == [600, 1000 + 8040, 2000 + 600]
   expect timing.advised_lifetime == 1220 and timing.end == 2900
+}
+
+// The deadline of a phase at 9s, which is 2s if it's that of power on, and 11s if it's a new one.
+fn deadline_after(at_first: Str, changes: Str) -> Millis {
+  timing_with("lifetime 1s; {at_first}; at 9s {changes.replace(", ", "; at 9s ")}").deadlines[1]
+}
+
+test deadline_after {
+  "", "heal"                          => 2000
+  "", "mend a b"                      => 2000
+  "", "cut a b, mend a b"             => 2000
+  "", "rank a 7, rank a 1"            => 2000
+  "", "loss -0%, repeat 0%"           => 2000
+  "", "delay 1ms 5ms, late 0% 0s"     => 2000
+  "", "split a b c"                   => 2000
+  "split a", "heal, cut a c, cut a b" => 2000
+  "crash a", "crash a"                => 2000
+  "", "restart a"                     => 11_000
+  "", "crash a, restart a"            => 11_000
+  "crash a", "restart a, crash a"     => 11_000
+  "", "crash c"                       => 11_000
+  "", "cut b c"                       => 11_000
+  "cut b c", "heal, cut a b"          => 11_000
+  "crash a", "cut a b"                => 11_000
+  "crash a", "rank a 7"               => 11_000
+  "", "loss 0.00001%"                 => 11_000
+  "", "repeat 1%"                     => 11_000
+  "", "delay 2ms 5ms"                 => 11_000
+  "", "late 0% 1s"                    => 11_000
 }
 
 // The triangle needs 220ms, or 330ms with a link cut, or 4020ms with `loss 50%`.
@@ -73,7 +113,7 @@ test "the last phase counts for all that it needs, however soon the run ends" {
 test "a phase that's ridden out is judged by all that it needs, as if the lifetime had been set" {
   burst = "at 1s loss 50%; at 2s loss 0%"
   timing = timing_with(burst)
-  expect timing.time_to_settle(1) == 2 * 4020 and timing.time_to_confirm(1) == 4020
+  expect timing.deadlines[1] == 1000 + 2 * 4020 and timing.time_to_confirm(1) == 4020
   expect timing.end == 2000 + 3 * 1220
   expect timing == timing_with("{burst}; lifetime 1220ms")
 }
