@@ -947,3 +947,53 @@ test "a change that does nothing doesn't hide a lapse in its own millisecond" wi
     expect result.exit_code == 1 and result.stdout.contains("At 14.092s: heal\n  NOT STABLE")
   })
 }
+
+test "a survey says that a forgotten link leaves the hall in two segments" with scenarios {
+  input = """
+    device a id 1 rank 5
+    device b id 2 rank 5
+    device c id 3 rank 5
+    device gps id 4 rank 1
+    link a b
+    link b c
+    link c a
+    """
+  expected = """
+    4 devices and 3 links, with seed 1.
+    Devices announce every 100ms, and an announcement lasts 330ms.
+    Each trial has its fault at 990ms, its repair at 1.98s and its end at 2.97s.
+    Power on: settled after 73ms.
+    The hall starts in 2 segments, with these references: gps, a.
+
+      fault      reference  settled  switched  repaired  switched  stranded
+      crash a    b          308ms           2  95ms             2  -
+      crash b    a          0s              0  395ms            0  -
+      crash c    a          0s              0  393ms            0  -
+      crash gps  -          0s              0  0s               0  -
+      cut a b    a          308ms           0  95ms             0  -
+      cut a c    a          307ms           0  94ms             0  -
+      cut b c    a          0s              0  0s               0  -
+
+    Passed, but the hall starts in 2 segments. Faults tried: 7. Single points of failure: 0.
+
+    """
+  with_tool(() => {
+    expect run_command("- --survey", input: input) == CommandResult { stdout: expected }
+
+    // An ordinary run's tables show the segments already.
+    ordinary = run_command("-", input: input).stdout
+    expect not ordinary.contains("segments")
+    expect ordinary.ends_with("\nPassed. The run ended at 660ms.\n")
+  })
+}
+
+test "a survey that fails lists its segments too, but its last line has no 'but'" with scenarios {
+  with_tool(() => {
+    result = run_command("- --survey", input: "{chain}\ndevice gps id 4 rank 0\nlifetime 1ms")
+    expect result.stdout.contains(
+      "\nPower on: NOT STABLE.\nThe hall starts in 2 segments, with these references: gps, desk.\n\n"
+    )
+    expect result.exit_code == 1
+    expect result.stdout.ends_with("\nFAILED. Faults tried: 6. Single points of failure: 3.\n")
+  })
+}
