@@ -4,6 +4,7 @@ import ./faults { Fault }
 import ./layout { Link }
 import ./layout_file
 import ./offers { courses }
+import ./report
 import ./simulation { Outcome }
 import ./survey { Response, Survey }
 import ./timing { Timing }
@@ -463,4 +464,34 @@ test "a survey of a random layout matches the model, and each row matches its re
 
   expect survey.trials.map(trial => trial.fault)
     == places.sorted_by(place => place.0).map(place => place.1)
+}
+
+test "a survey tells of just the segments that the hall starts in" (seed: u64) {
+  set_time_limit(120s)
+  var rng = random.new(seed)
+  count = rng.between(1, 8)
+  density = 0.6 * rng.float()
+  var model = Model(
+    List.filled_by(count, _ => rng.below(3)),
+    all_pairs(count).filter(_ => rng.chance(density)),
+  )
+  var text = model.layout_text()
+  for _ in 0..rng.below(4) { text.add("{model.disturb(edit rng)}\n") }
+  layout = layout_file.parse("{text}at 1ms heal\nat 1ms crash d0")
+  lines = report.describe_survey(layout, seed, Survey.of(layout, seed)).lines()
+  power_on = lines.find_where(line => line.starts_with("Power on")) else panic("it's left out")
+  (next, last) = (lines[power_on + 1], lines[lines.size - 1])
+
+  best = List
+    .filled_by(count, id => id)
+    .filter(id => model.is_up[id] and model.best_clock_for(id) == id)
+    .sorted_by(id => (model.ranks[id], id))
+  if best.size <= 1 {
+    expect next == "" and last.starts_with("Passed. ")
+  } else {
+    names = best.first_items(5).map(id => "d{id}").join(", ")
+    more = if best.size > 5 { " and {best.size - 5} more" } else { "" }
+    expect next == "The hall starts in {best.size} segments, with these references: {names}{more}."
+    expect last.starts_with("Passed, but the hall starts in {best.size} segments. ")
+  }
 }
