@@ -110,6 +110,13 @@ Unstable rows come first, and then those with the most switched by the fault, an
 A survey fails, and exits with 1, if any phase is unstable, power on included. Stranding alone fails
 nothing. `--survey` can't be used with `--trace`.
 
+If the running devices form more than one segment at power on, as with a forgotten link, a line after
+"Power on" gives each segment's best clock, best first, and names five at most:
+
+    The hall starts in 2 segments, with these references: gps, a.
+
+A pass then begins "Passed, but the hall starts in 2 segments."
+
 All trials use one lifetime. The advised one is the most that the hall needs at power on or with any one
 fault, and it's used unless the layout sets its own. The fault, the repair and the end come a step
 apart, which is three times the longer of the lifetime in use and the advised one.

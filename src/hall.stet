@@ -202,6 +202,12 @@ pub fn Hall.right_routes(self) -> List<Route?> {
   routes
 }
 
+// The best clock of each segment, best first.
+pub fn Hall.best_clocks(self) -> List<Clock> {
+  clocks = @right_routes().filter_map(route => route?.clock)
+  Set.of(clocks).keys().sorted_by(clock => (clock.rank, clock.id))
+}
+
 // Searches outward from `clock`, one link at a time, and gives a route to each device it reaches.
 fn Hall.spread(self, clock: Clock, edit routes: List<Route?>) {
   proved require @is_founded(routes) and @is_agreed(routes)

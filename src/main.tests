@@ -485,6 +485,7 @@ test "a survey takes the hall as it is at power on, segment by segment" with sce
     Devices announce every 100ms, and an announcement lasts 1s.
     Each trial has its fault at 3s, its repair at 6s and its end at 9s.
     Power on: settled after 257ms.
+    The hall starts in 3 segments, with these references: d, x, solo.
 
       fault       reference  settled  switched  repaired  switched  stranded
       cut c d     a          936ms           3  156ms            3  d
@@ -499,7 +500,7 @@ test "a survey takes the hall as it is at power on, segment by segment" with sce
       crash solo  -          0s              0  0s               0  -
       crash y     x          0s              0  1.009s           0  -
 
-    Passed. Faults tried: 11. Single points of failure: 6.
+    Passed, but the hall starts in 3 segments. Faults tried: 11. Single points of failure: 6.
 
     """
   with_tool(() => {
@@ -551,12 +552,13 @@ test "a survey cuts no link when every message is lost" with scenarios {
     Devices announce every 100ms, and an announcement lasts 100ms.
     Each trial has its fault at 300ms, its repair at 600ms and its end at 900ms.
     Power on: settled after 0s.
+    The hall starts in 2 segments, with these references: a, b.
 
       fault    reference  settled  switched  repaired  switched  stranded
       crash a  -          0s              0  0s               0  -
       crash b  -          0s              0  0s               0  -
 
-    Passed. Faults tried: 2. Single points of failure: 0.
+    Passed, but the hall starts in 2 segments. Faults tried: 2. Single points of failure: 0.
 
     """
   with_tool(() => {

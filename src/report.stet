@@ -8,7 +8,7 @@ import ./simulation { Outcome, Run, Verdict }
 import ./survey { Survey, Trial }
 import ./timing { Timing }
 
-const max_stranded_named = 5
+const max_devices_named = 5
 
 pub fn describe(layout: Layout, timing: Timing, seed: u64, run: Run) -> Text uses nothing {
   claim result.ends_with("\n{conclusion(run)} The run ended at {format_time(timing.end)}.\n")
@@ -27,12 +27,20 @@ fn conclusion(run: Run) -> Text {
   claim (result == "Passed.")
     == (run.is_success() and every outcome in run.outcomes { outcome.verdict != :unfinished })
 
-  if not run.is_success() { return "FAILED." }
+  var caveats = List<Text>()
   unfinished = run.outcomes.count(outcome => outcome.verdict is :unfinished)
-  if unfinished == 0 { return "Passed." }
-  phases = run.outcomes.size.with_noun("phase", "phases")
-  verb = if unfinished == 1 { "was" } else { "were" }
-  "Passed, but {unfinished.with_commas()} of {phases} {verb} still settling."
+  if unfinished > 0 {
+    phases = run.outcomes.size.with_noun("phase", "phases")
+    verb = if unfinished == 1 { "was" } else { "were" }
+    caveats.push("{unfinished.with_commas()} of {phases} {verb} still settling")
+  }
+
+  passed_or_failed(run.is_success(), caveats)
+}
+
+fn passed_or_failed(is_success: Bool, caveats: [Text]) -> Text {
+  if not is_success { return "FAILED." }
+  if caveats.is_empty() { "Passed." } else { "Passed, but {caveats.join(", and ")}." }
 }
 
 fn introduction(layout: Layout, lifetime: Millis, advised_lifetime: Millis, seed: u64) -> Text {
@@ -112,18 +120,31 @@ pub fn describe_survey(layout: Layout, seed: u64, survey: Survey) -> Text uses n
   text.add("its repair at {format_time(schedule.repair_at)} ")
   text.add("and its end at {format_time(schedule.end)}.\n")
   text.add(match survey.power_on {
-    :settled(after) => "Power on: settled after {format_time(after)}.\n\n"
-    else => "Power on: NOT STABLE.\n\n"
+    :settled(after) => "Power on: settled after {format_time(after)}.\n"
+    else => "Power on: NOT STABLE.\n"
   })
 
+  if survey.starts_in_pieces() {
+    count = survey.best_clocks.size.with_commas()
+    references = list_devices(survey.best_clocks.map(clock => clock.id), layout.members)
+    text.add("The hall starts in {count} segments, with these references: {references}.\n")
+  }
+
+  text.add("\n")
   for line in trial_table(survey.trials, layout.members).lines() { text.add("  {line}\n") }
   text + "\n{survey_conclusion(survey)}\n"
 }
 
 fn survey_conclusion(survey: Survey) -> Text {
-  claim result.starts_with(if survey.is_success() { "Passed." } else { "FAILED." })
+  claim result.starts_with(if survey.is_success() { "Passed" } else { "FAILED." })
+  claim result.starts_with("Passed.") == (survey.is_success() and survey.best_clocks.size <= 1)
 
-  verdict = if survey.is_success() { "Passed." } else { "FAILED." }
+  var caveats = List<Text>()
+  if survey.starts_in_pieces() {
+    caveats.push("the hall starts in {survey.best_clocks.size.with_commas()} segments")
+  }
+
+  verdict = passed_or_failed(survey.is_success(), caveats)
   tried = survey.trials.size.with_commas()
   single_points = survey.trials.count(trial => trial.damage.is_single_point()).with_commas()
   "{verdict} Faults tried: {tried}. Single points of failure: {single_points}."
@@ -141,7 +162,7 @@ fn trial_table(trials: [Trial], members: [Member]) -> Text {
       trial.to_fault.switched.with_commas(),
       settling_time(trial.to_repair.verdict),
       trial.to_repair.switched.with_commas(),
-      describe_stranded(trial.damage.stranded, members),
+      list_devices(trial.damage.stranded, members),
     ])
   }
 
@@ -161,10 +182,10 @@ fn settling_time(verdict: Verdict) -> Text {
   if verdict is :settled(after) { format_time(after) } else { "NOT STABLE" }
 }
 
-fn describe_stranded(ids: [Id], members: [Member]) -> Text {
+fn list_devices(ids: [Id], members: [Member]) -> Text {
   if ids.is_empty() { return "-" }
-  names = ids.first_items(max_stranded_named).map(id => members[id].name).join(", ")
-  others = ids.size - max_stranded_named
+  names = ids.first_items(max_devices_named).map(id => members[id].name).join(", ")
+  others = ids.size - max_devices_named
   if others > 0 { "{names} and {others.with_commas()} more" } else { names }
 }
 

@@ -2,7 +2,7 @@
 import ./faults { Damage, Fault, single_faults }
 import ./hall { Hall }
 import ./layout { Event, Layout, Period, Time }
-import ./offers { Id }
+import ./offers { Clock, Id }
 import ./simulation { Outcome, Run, Verdict }
 import ./timing { Timing, TooLong, lifetime_for }
 
@@ -23,12 +23,15 @@ pub data Trial { fault: Fault, damage: Damage, to_fault: Response, to_repair: Re
 pub data Survey {
   schedule: Schedule,
   power_on: Verdict,
-  trials: List<Trial>,  // The worst comes first.
+  best_clocks: List<Clock>,  // One for each segment at power on, best first.
+  trials: List<Trial>,       // The worst comes first.
 }
 
 pub fn Trial.is_stable(self) -> Bool {
   @to_fault.verdict is :settled(_) and @to_repair.verdict is :settled(_)
 }
+
+pub fn Survey.starts_in_pieces(self) -> Bool { @best_clocks.size > 1 }
 
 // Stranding alone fails nothing.
 pub fn Survey.is_success(self) -> Bool {
@@ -62,7 +65,12 @@ pub fn Survey.of(layout: Layout, seed: u64) -> Survey uses nothing {
   power_on = run_traced(start, seed).outcomes[0].verdict
   trials = single_faults(hall).map(fault => Trial.of(start, hall, schedule, seed, fault))
   prove tries_each_once(trials, hall)
-  Survey { schedule, power_on, trials: trials.sorted_by(trial => trial.key()) }
+  Survey {
+    schedule,
+    power_on,
+    best_clocks: hall.best_clocks(),
+    trials: trials.sorted_by(trial => trial.key()),
+  }
 }
 
 spec fn tries_each_once(trials: [Trial], hall: Hall) -> Bool {
