@@ -999,3 +999,96 @@ test "a survey that fails lists its segments too, but its last line has no 'but'
     expect result.stdout.ends_with("\nFAILED. Faults tried: 6. Single points of failure: 3.\n")
   })
 }
+
+test "a pass with too short a lifetime says so in its last line" with scenarios {
+  with_tool(() => {
+    input = "{sample_hall_without_events()}\nlifetime 600ms"
+    result = run_command("-", input: input)
+    expect result.exit_code == 0
+    expect result.stdout.ends_with(
+      "\nPassed, but the lifetime may be too short. The run ended at 7.65s.\n"
+    )
+  })
+}
+
+test "a harmless change gets the usual time to settle, though the pass isn't plain" with scenarios {
+  expected = """
+    6 devices and 6 links, with seed 1.
+    Devices announce every 100ms, and an announcement lasts 500ms.
+    That may be too short for this layout. A lifetime of 2.55s is advised.
+    At 0s: power on, loss 5%, repeat 2%, late 1% 20s
+      Settled after 3.462s.
+    At 8s: rank monitors 3
+      Settled after 2.862s.
+    Messages: 2,400 sent, 125 lost, 41 repeated, 20 late.
+    Passed, but the lifetime may be too short. The run ended at 20s.
+    """
+  with_tool(() => {
+    expect outline(sample_hall_without_events(), "lifetime 500ms; end 20s; at 8s rank monitors 3")
+      == CommandResult { stdout: expected }
+  })
+}
+
+test "the lifetime comes second to a phase that was still settling" with scenarios {
+  lines = "lifetime 400ms; at 2s crash gps; at 2.1s crash gps; at 5s restart amp"
+  expected = """
+    4 devices and 3 links, with seed 1.
+    Devices announce every 100ms, and an announcement lasts 400ms.
+    That may be too short for this layout. A lifetime of 416ms is advised.
+    At 0s: power on, delay 2ms 2ms
+      Settled after 159ms.
+    At 2s: crash gps
+      Still settling at 2.1s.
+    At 2.1s: crash gps
+      Settled after 268ms.
+    At 5s: restart amp
+      Settled after 459ms.
+    Messages: 330 sent, 42 lost, 0 repeated, 0 late.
+    Passed, but 1 of 4 phases was still settling, and the lifetime may be too short. The run ended at 6.2s.
+    """
+  with_tool(() => {
+    expect outline(gps_chain(1, ""), lines) == CommandResult { stdout: expected }
+  })
+}
+
+test "in a survey, the lifetime comes second to the hall's segments" with scenarios {
+  input = """
+    device amp1 id 9 rank 5
+    device amp2 id 8 rank 5
+    device amp3 id 7 rank 5
+    device amp4 id 6 rank 5
+    device amp5 id 5 rank 5
+    device amp6 id 4 rank 5
+    device desk id 20 rank 2
+    device gps id 21 rank 1
+    device spare id 22 rank 0
+    link desk gps
+    crash spare
+    lifetime 200ms
+    """
+  expected = """
+    9 devices and 1 link, with seed 1.
+    Devices announce every 100ms, and an announcement lasts 200ms.
+    That may be too short for this layout. A lifetime of 220ms is advised.
+    Each trial has its fault at 660ms, its repair at 1.32s and its end at 1.98s.
+    Power on: settled after 41ms.
+    The hall starts in 7 segments, with these references: gps, amp6, amp5, amp4, amp3 and 2 more.
+
+      fault         reference  settled  switched  repaired  switched  stranded
+      cut desk gps  gps        175ms           1  21ms             1  desk
+      crash gps     desk       175ms           1  120ms            1  -
+      crash amp6    -          0s              0  0s               0  -
+      crash amp5    -          0s              0  0s               0  -
+      crash amp4    -          0s              0  0s               0  -
+      crash amp3    -          0s              0  0s               0  -
+      crash amp2    -          0s              0  0s               0  -
+      crash amp1    -          0s              0  0s               0  -
+      crash desk    gps        0s              0  219ms            0  -
+
+    Passed, but the hall starts in 7 segments, and the lifetime may be too short. Faults tried: 9. Single points of failure: 1.
+
+    """
+  with_tool(() => {
+    expect run_command("- --survey", input: input) == CommandResult { stdout: expected }
+  })
+}
