@@ -1092,3 +1092,26 @@ test "in a survey, the lifetime comes second to the hall's segments" with scenar
     expect run_command("- --survey", input: input) == CommandResult { stdout: expected }
   })
 }
+
+// The chain is advised a lifetime of 330ms, or 220ms once it's cut.
+test "a pass ends with every warning that its report has, and a failure with none" with scenarios {
+  command = each("-", "- --survey")
+  lifetime = each("", "lifetime 1ms", "lifetime 219ms", "lifetime 329ms", "lifetime 330ms")
+  trouble = each("", "cut amp mic", "at 1s crash desk\nat 1001ms restart desk", "end 10ms")
+  with_tool(() => {
+    result = run_command(command, input: "{chain}\n{lifetime}\n{trouble}")
+    (body, some(last)) = result.stdout.trim_end().cut_last('\n') else panic("there's no report")
+    warnings = [
+      ("Still settling", "still settling"),
+      ("The hall starts in", "the hall starts in"),
+      ("may be too short", "the lifetime may be too short"),
+    ]
+    if result.exit_code == 0 {
+      is_warned = warnings.any(((warning, _)) => body.contains(warning))
+      expect last.starts_with(if is_warned { "Passed, but " } else { "Passed. " })
+      for (warning, caveat) in warnings { expect last.contains(caveat) == body.contains(warning) }
+    } else {
+      expect result.exit_code == 1 and last.starts_with("FAILED. ") and not last.contains("but")
+    }
+  })
+}

@@ -12,6 +12,7 @@ const max_devices_named = 5
 
 pub fn describe(layout: Layout, timing: Timing, seed: u64, run: Run) -> Text uses nothing {
   claim result.ends_with("\n{conclusion(run)} The run ended at {format_time(timing.end)}.\n")
+  claim if conclusion(run) == "Passed." { timing.lifetime >= timing.advised_lifetime }
 
   var text = introduction(layout, timing.lifetime, timing.advised_lifetime, seed)
   for outcome in run.outcomes { text.add("\n{describe_phase(outcome, layout.members)}") }
@@ -137,7 +138,10 @@ pub fn describe_survey(layout: Layout, seed: u64, survey: Survey) -> Text uses n
 
 fn survey_conclusion(survey: Survey) -> Text {
   claim result.starts_with(if survey.is_success() { "Passed" } else { "FAILED." })
-  claim result.starts_with("Passed.") == (survey.is_success() and survey.best_clocks.size <= 1)
+  claim result.starts_with("Passed.")
+    == (survey.is_success()
+      and survey.best_clocks.size <= 1
+      and survey.schedule.lifetime >= survey.schedule.advised_lifetime)
 
   var caveats = List<Text>()
   if survey.starts_in_pieces() {
