@@ -16,8 +16,8 @@
 6. The same layout and seed always give the same report, and it never calls a wrong state settled.
 7. The default lifetime is as long as each phase needs, or else longer than that phase lasts. The last
    phase always gets what it needs.
-8. A plain "Passed." never ends a report in which a phase was still settling, or a survey of a hall that
-   starts in pieces.
+8. A plain "Passed." never ends a report with a phase still settling or a warning about the lifetime, or
+   a survey of a hall that starts in pieces.
 9. Devices' choices and phases' verdicts go by the lifetime in use and by what each phase needs in
    full. Riding out a phase changes only the default and advised lifetime.
 10. A survey tries every single fault exactly once. It misses no single point of failure, and names

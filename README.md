@@ -38,7 +38,7 @@ say "Still settling":
 
 `--trace` adds every change of reference or path, and `--seed` picks other luck. The exit code is 0 if
 the run ends settled and was never unstable, 1 if not, 2 for bad input, and 3 if the report couldn't
-be written.
+be written. A pass with a "but" still exits with 0.
 
 ## Layouts
 A layout is a text file, or `-` for standard input. Lines come in any order, and `#` starts a comment.
@@ -158,6 +158,14 @@ default is the most that any counts for. So a second of `loss 99%` takes the sam
 3.55s, though that second is still judged by the 11m34.55s that it needs.
 
 Set a shorter lifetime to try a quicker failover. The report then warns of it, and advises the default.
+A run or a survey that passes repeats the warning in its last line, after any other "but":
+
+    Passed, but the lifetime may be too short. The run ended at 7.65s.
+    Passed, but 1 of 4 phases was still settling, and the lifetime may be too short. The run ended at 6.2s.
+
+**A short run can miss rare lapses,** so try a shorter lifetime with an `end` as long as the show. Without
+its `at` lines, the sample hall with `lifetime 600ms` passes with each of the first 20 seeds, but with
+`end 1h`, 19 of them fail.
 
 ## Limits
 Anyone who puts these rules in real devices has to meet two limits, which the simulation takes as given:

@@ -237,7 +237,7 @@ test "a lifetime just below the default gets the warning" with scenarios {
     At 3s: loss 0%
       Settled after 0s.
     Messages: 280 sent, 40 lost, 0 repeated, 0 late.
-    Passed. The run ended at 6.987s.
+    Passed, but the lifetime may be too short. The run ended at 6.987s.
     """
   with_tool(() => {
     expect outline(chain, "at 2s loss 99%; at 3s loss 0%; lifetime 1329ms")

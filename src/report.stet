@@ -9,10 +9,11 @@ import ./survey { Survey, Trial }
 import ./timing { Timing }
 
 const max_devices_named = 5
+const lifetime_caveat = "the lifetime may be too short"
 
 pub fn describe(layout: Layout, timing: Timing, seed: u64, run: Run) -> Text uses nothing {
-  claim result.ends_with("\n{conclusion(run)} The run ended at {format_time(timing.end)}.\n")
-  claim if conclusion(run) == "Passed." { timing.lifetime >= timing.advised_lifetime }
+  spec verdict = conclusion(run, timing)
+  claim result.ends_with("\n{verdict} The run ended at {format_time(timing.end)}.\n")
 
   var text = introduction(layout, timing.lifetime, timing.advised_lifetime, seed)
   for outcome in run.outcomes { text.add("\n{describe_phase(outcome, layout.members)}") }
@@ -20,13 +21,15 @@ pub fn describe(layout: Layout, timing: Timing, seed: u64, run: Run) -> Text use
   traffic = run.traffic
   text.add("\nMessages: {traffic.sent.with_commas()} sent, {traffic.lost.with_commas()} lost, ")
   text.add("{traffic.repeated.with_commas()} repeated, {traffic.late.with_commas()} late.\n")
-  text + "{conclusion(run)} The run ended at {format_time(timing.end)}.\n"
+  text + "{conclusion(run, timing)} The run ended at {format_time(timing.end)}.\n"
 }
 
-fn conclusion(run: Run) -> Text {
+fn conclusion(run: Run, timing: Timing) -> Text {
   claim (result == "FAILED.") == not run.is_success()
   claim (result == "Passed.")
-    == (run.is_success() and every outcome in run.outcomes { outcome.verdict != :unfinished })
+    == (run.is_success()
+      and timing.lifetime >= timing.advised_lifetime
+      and every outcome in run.outcomes { outcome.verdict != :unfinished })
 
   var caveats = List<Text>()
   unfinished = run.outcomes.count(outcome => outcome.verdict is :unfinished)
@@ -36,6 +39,7 @@ fn conclusion(run: Run) -> Text {
     caveats.push("{unfinished.with_commas()} of {phases} {verb} still settling")
   }
 
+  if timing.lifetime < timing.advised_lifetime { caveats.push(lifetime_caveat) }
   passed_or_failed(run.is_success(), caveats)
 }
 
@@ -148,6 +152,7 @@ fn survey_conclusion(survey: Survey) -> Text {
     caveats.push("the hall starts in {survey.best_clocks.size.with_commas()} segments")
   }
 
+  if survey.schedule.lifetime < survey.schedule.advised_lifetime { caveats.push(lifetime_caveat) }
   verdict = passed_or_failed(survey.is_success(), caveats)
   tried = survey.trials.size.with_commas()
   single_points = survey.trials.count(trial => trial.damage.is_single_point()).with_commas()
