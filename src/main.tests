@@ -1115,3 +1115,26 @@ test "a pass ends with every warning that its report has, and a failure with non
     }
   })
 }
+
+test "a lone carriage return ends a comment, and counts as a line" with scenarios {
+  expected = """
+    2 devices and 1 link, with seed 1.
+    Devices announce every 100ms, and an announcement lasts 220ms.
+
+    At 0s: power on
+      Settled after 157ms.
+      device  reference  via  links
+      b       b          -        0
+      a       b          b        1
+
+    Messages: 13 sent, 0 lost, 0 repeated, 0 late.
+    Passed. The run ended at 660ms.
+
+    """
+  with_tool(() => {
+    expect run_command("-", input: "device a id 1 rank 1 # x\rdevice b id 2 rank 0\rlink a b\r")
+      == CommandResult { stdout: expected }
+    expect run_command("-", input: "device a id 1 rank 1\r\n# a note\r\rlink a b\n")
+      == refused("line 4: there's no device named 'b'")
+  })
+}
