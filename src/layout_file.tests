@@ -42,6 +42,35 @@ test "reads a file that was saved on Windows" {
   expect parse("\u{feff}device a id 1 rank 1\r\n\tdevice b id 2 rank 1\r\n").members.size == 2
 }
 
+table Ending | text: Str {
+  lf         | "\n"
+  cr_lf      | "\r\n"
+  cr         | "\r"
+}
+
+type Content = blank | comment | device | device_and_comment
+
+test "a line ends at LF, CR LF or a lone CR, in any mix" (lines: List<(Content, Ending)>) {
+  var mixed = "device first id 0 rank 1\n", plain = copy mixed
+  for index, (content, ending) in lines {
+    device = "device d{index} id {index + 1} rank 1"
+    line = match content {
+      :blank => ""
+      :comment => "# A note."
+      :device => device
+      :device_and_comment => "{device} # A note."
+    }
+
+    // Without a space between them, these two endings would be one CR LF.
+    gap = if mixed.ends_with("\r") and line == "" and ending == :lf { " " } else { "" }
+    mixed.add("{gap}{line}{ending.text}")
+    plain.add("{line}\n")
+  }
+
+  expect parse(mixed) == parse(plain)
+  expect parse("{mixed}oops") fails Invalid { line: lines.size + 2, message: "unknown word 'oops'" }
+}
+
 // What's wrong with `line`, as the sixth line of a layout that's otherwise sound.
 fn complaint(line: Str) -> Text {
   start = "device a id 1 rank 1\ndevice b id 2 rank 1\ndevice c id 3 rank 1\nlink a b\nend 9s\n"
