@@ -29,6 +29,7 @@
     the same clock best in its segment changes no device's reference.
 14. The rules for a change of rank have no bearing on a layout without one.
 15. A change that does nothing gives devices no more time to settle.
+16. A layout gets the same report whichever of the three line endings it uses.
 
 ## Other rules that a user would notice
 - All devices share one interval and one lifetime.

@@ -42,7 +42,8 @@ be written. A pass with a "but" still exits with 0.
 
 ## Layouts
 A layout is a text file, or `-` for standard input. Lines come in any order, and `#` starts a comment.
-Times are whole milliseconds, written as `250ms`, `1.5s` or `2m`.
+A line ends at LF, CR LF or a lone CR, in any mix. Times are whole milliseconds, written as `250ms`,
+`1.5s` or `2m`.
 
 | Line | Meaning |
 |-|-|

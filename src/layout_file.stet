@@ -37,7 +37,8 @@ fn Line.misused(self, keyword: Str) -> Invalid {
 
 // Lines may come in any order, so this reads devices first, then links, and then the rest.
 pub fn parse(text: Str) -> Layout uses nothing {
-  lines = split_lines(text)
+  with_line_feeds = text.replace("\r\n", "\n").replace("\r", "\n")
+  lines = split_lines(with_line_feeds)
   members = read_members(lines.filter(line => line.words[0] == "device"))
   var ids = Map<Text, Id>()
   for id, member in members { ids[member.name] = id }
