@@ -210,6 +210,8 @@ restarts and changes of rank, given that all timers run at the same rate and boo
   millisecond from the time given until the phase ended. No switch or expiry in that time goes unseen.
   That doesn't show that they'd have stayed right in a longer run. Routes are compared by reference,
   neighbor and links.
+- A phase is called "NOT STABLE" if any device was wrong at the end of any of its milliseconds after its
+  time to settle ran out, even if that was before the phase began.
 - Devices have the ranks that their phase is judged by, through crashes and restarts.
 - If the lifetime is shorter than a phase needs, it's only called settled once devices have stayed
   right for the lifetime that it needs.
@@ -222,6 +224,10 @@ restarts and changes of rank, given that all timers run at the same rate and boo
 - It's as long as each phase needs, or else longer than that phase lasts. The last phase always gets
   what it needs.
 
+**Proved of the time to settle,** given the same, the lifetime, and which phases do nothing: for a phase
+after power on that does nothing, it runs out just when it does for the phase before. Any other phase
+gets twice the longer of the lifetime and what it needs. Telling which phases do nothing is only tested.
+
 **Proved of a survey,** given the hall at power on and the hall with each fault (src/faults.stet and
 src/survey.stet):
 - It has just one trial for each running device and each link that can carry messages, and no others.
@@ -229,11 +235,16 @@ src/survey.stet):
   segment and are both still running.
 - The stranded are just the running devices of the fault's segment that are cut off from the row's
   reference.
+- It finds each segment's best clock at power on, once each and best first. So it finds more than one
+  exactly when two running devices start in different segments.
 - It passes exactly when power on, every fault and every repair were called settled.
 
-**Proved of the report** (src/report.stet): a survey's last line begins "Passed." if it passed, and
-"FAILED." if not. A run's last line says a plain "Passed." exactly when the run passed and no phase was
-still settling, and "FAILED." exactly when it didn't pass.
+**Proved of the report's last line** (src/report.stet):
+- It begins "FAILED." exactly when the run or the survey didn't pass.
+- A run's says a plain "Passed." exactly when it passed, no phase was still settling, and the lifetime is
+  at least the advised one.
+- A survey's does so exactly when it passed, the hall starts in one segment at most, and the lifetime is
+  at least the advised one.
 
 **Checked by the compiler:** reading a layout, timing it, running it and wording the report use no
 clock, file or unseeded random number, so they depend only on the layout and the options. The same goes
@@ -250,18 +261,21 @@ for a survey.
 - That a rank that's given at 0s runs as if the `device` line gave it.
 - That the simulation gives devices the chosen lifetime and each message that's passed on for delivery,
   and changes a rank without a reboot.
-- That each change is applied at its time and in its order, and when a phase that hasn't settled is
-  called "NOT STABLE" and not "Still settling".
+- That each change is applied at its time and in its order, and that a phase isn't called "NOT STABLE"
+  without cause.
 - That devices announce at each interval, how often messages are lost, repeated and held up, and how
   long they take.
 - That `--trace` lists every switch. It's compared with looking at each device in every millisecond.
-- Reading layouts, which includes putting devices in order of id.
-- Dividing a layout into phases, the lifetime that each needs, its time to settle, and the default end.
+- Reading layouts, which includes their line endings, and putting devices in order of id.
+- Dividing a layout into phases, the lifetime that each needs, and the default end. Also which phases do
+  nothing, and that times to settle are worked out from those. Verdicts are compared with the slow model
+  on random layouts, and idle changes are added to unstable runs, which have to stay unstable.
 - That a survey applies the fault that each row names, both to find who's stranded and in its trial, and
   then repairs it. Also its hall at power on, its advised lifetime, each row's main piece, times and
   counts, and the order of the rows. Surveys of random layouts are compared with the slow model, and
   each of their rows with a replay of it as a layout.
-- The exit code and the rest of the report's text, including the warning and the last line's counts.
+- The exit code and the rest of the report's text, including the warning, the line about segments, and
+  what comes after "Passed, but".
 
 A grid of 400 devices takes about 3 seconds to simulate, and one of 2,000 with 5% loss and a crash about
 three minutes. Long paths cost the most: a chain of 300 with 5% loss takes about half a minute.

@@ -204,6 +204,14 @@ pub fn Hall.right_routes(self) -> List<Route?> {
 
 // The best clock of each segment, best first.
 pub fn Hall.best_clocks(self) -> List<Clock> {
+  claim every clock: Clock {
+    result.has(clock) == any route in @right_routes() { route?.clock == clock }
+  }
+
+  claim every i in 0..result.size, j in 0..i {
+    (result[j].rank, result[j].id) < (result[i].rank, result[i].id)
+  }
+
   clocks = @right_routes().filter_map(route => route?.clock)
   Set.of(clocks).keys().sorted_by(clock => (clock.rank, clock.id))
 }

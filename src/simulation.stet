@@ -109,9 +109,12 @@ spec fn Simulation.is_watching_all(self) -> Bool {
 }
 
 pub fn run(layout: Layout, timing: Timing, seed: u64, is_traced: Bool = false) -> Run uses nothing {
-  // The outcomes are just as `run_phase` returned them, and leave out no part of the run.
-  claim every outcome in result.outcomes {
-    any Simulation.run_phase(_, _, _, _, _) returned judged { judged == outcome }
+  // The outcomes are just as `run_phase` judged them by their own deadlines, and leave out no part
+  // of the run.
+  claim every index, outcome in result.outcomes {
+    any Simulation.run_phase(_, _, _, deadline, _) returned judged {
+      judged == outcome and deadline == timing.deadlines.get(index)
+    }
   }
 
   claim is_unbroken(result.outcomes, timing.end)
@@ -129,8 +132,10 @@ pub fn run(layout: Layout, timing: Timing, seed: u64, is_traced: Bool = false) -
     invariant outcomes.size == index
     invariant every done, outcome in outcomes { has_lasted(outcome, timing, done) }
     invariant index < phases.size or simulation.network.now == timing.end
-    invariant every outcome in outcomes {
-      any Simulation.run_phase(_, _, _, _, _) returned judged { judged == outcome }
+    invariant every done, outcome in outcomes {
+      any Simulation.run_phase(_, _, _, used, _) returned judged {
+        judged == outcome and used == timing.deadlines.get(done)
+      }
     }
 
     end = phases.get(index + 1)?.start else timing.end
@@ -201,6 +206,14 @@ fn Simulation.run_phase(
 
   claim if result.verdict is :settled(after) { end - (result.start + after) >= time_to_confirm }
 
+  // No other verdict excuses a device that's wrong after the deadline, however long ago that
+  // passed.
+  claim if result.verdict != :unstable {
+    every time in max(result.start, deadline)..end {
+      @network.past[time] == courses(result.right_routes)
+    }
+  }
+
   start = @network.now
   @apply(events)
   for id in 0..@routes.size {
@@ -214,6 +227,8 @@ fn Simulation.run_phase(
 
   prove @routes == choices_at(@network.stations, start)
   @run_until(end)
+  prove end >= start
+  prove if end == start { @routes == choices_at(@network.stations, start) }
 
   right_routes = @hall.right_routes()
   verdict = judge(
@@ -282,7 +297,7 @@ fn Simulation.apply(edit self, events: [Event]) {
 // Tasks that are due at `end` itself are left for the next phase.
 fn Simulation.run_until(edit self, end: Millis) {
   proved require @is_watching_all()
-  claim @network.now == end and identical(@hall, old @hall)
+  claim old @network.now <= @network.now == end and identical(@hall, old @hall)
   claim @last_switch == old @last_switch or old @network.now <= @last_switch < end
   claim if end == old @network.now {
     @routes == old @routes and identical(@network.stations, old @network.stations)

@@ -51,6 +51,16 @@ pub fn Survey.of(layout: Layout, seed: u64) -> Survey uses nothing {
     }
   }
 
+  claim if succeeds { result.best_clocks == hall_at_power_on(layout).best_clocks() }
+
+  // The hall counts as whole just if all of its running devices are in one segment.
+  claim if succeeds {
+    routes = hall_at_power_on(layout).right_routes()
+    (result.best_clocks.size <= 1) == every a in routes, b in routes {
+      if a is some(first) and b is some(second) { first.clock == second.clock }
+    }
+  }
+
   hall = hall_at_power_on(layout)
   schedule = Schedule.of(layout, hall)
 

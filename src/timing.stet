@@ -106,6 +106,14 @@ fn set_deadlines(
 ) -> List<Millis> {
   require phases.size == is_idle.size == needs.size
 
+  claim result.size == phases.size and every i in 0..phases.size {
+    if i > 0 and is_idle[i] {
+      result[i] == result[i - 1]
+    } else {
+      result[i] == phases[i].start + 2 * max(lifetime, needs[i])
+    }
+  }
+
   var deadlines = List<Millis>()
   for index, phase in phases {
     usual = phase.start + 2 * max(lifetime, needs[index])
