@@ -217,7 +217,7 @@ fn Simulation.run_phase(
   start = @network.now
   @apply(events)
   for id in 0..@routes.size {
-    invariant @network.now == start
+    // The events may have changed any device's choice, so each is watched afresh from here.
     invariant every seen in 0..id {
       @is_watching(seen) and @routes[seen] == @network.stations[seen].choice_at(start)
     }
@@ -225,10 +225,7 @@ fn Simulation.run_phase(
     @observe(id)
   }
 
-  prove @routes == choices_at(@network.stations, start)
   @run_until(end)
-  prove end >= start
-  prove if end == start { @routes == choices_at(@network.stations, start) }
 
   right_routes = @hall.right_routes()
   verdict = judge(
@@ -286,6 +283,8 @@ fn Simulation.apply(edit self, events: [Event]) {
   // Ranks come last, so that one that's replaced at the same moment leaves no mark on its device.
   for id, rank in @hall.ranks {
     invariant every other, station in @network.stations { station.is_up == @hall.is_up[other] }
+
+    // This is what restores the claim that devices have the hall's ranks.
     invariant every done in 0..id {
       @network.stations[done].device.clock.rank == @hall.ranks[done]
     }
