@@ -99,3 +99,7 @@ it's given, and the numbers go on from the first review's.
 12. **A switch that lasts no time can fail a run.** The sample hall with `lifetime 500ms`, `end 20s` and
     `--seed 79` is "NOT STABLE" only because the monitors leave the master at 14.092s, and are back at
     14.092s. Should a lapse that's mended in the same millisecond count?
+
+## Since decided
+The owner has ruled on gaps 4, 5 and 6, and the program no longer behaves as they describe. README.md has
+the rules.
