@@ -1,35 +1,31 @@
 # Notes
 
 ## Open questions
-- Should a lapse that's mended in the same millisecond count? It does now. A phase looks at every device
-  before the messages that are due at its start, so it may see such a lapse where a run without that
-  phase wouldn't. With too short a lifetime, a change that does nothing can thus, rarely, fail a run.
+None.
 
 ## Rules that must always hold
-1. Once things settle, every device in a connected segment names the same reference.
-2. That reference is the best in the segment, by the ranks that devices have now: the lower rank wins,
-   and then the lower id.
-3. Once things settle, each device follows its reference along a shortest path.
-4. An expired announcement never puts a clock back in control, however late it arrives and however
+1. Once things settle, every device in a connected segment follows the same reference, along a shortest
+   path. It's the best in the segment by the ranks that devices have now: the lower rank wins, and then
+   the lower id.
+2. An expired announcement never puts a clock back in control, however late it arrives and however
    often it's relayed. Nor does it bring back a rank that the clock no longer has.
-5. Devices never follow one another in a circle, even for a moment.
-6. The same layout and seed always give the same report, and it never calls a wrong state settled.
-7. The default lifetime is as long as each phase needs, or else longer than that phase lasts. The last
+3. Devices never follow one another in a circle, even for a moment.
+4. In a hall that has long been settled, with the lifetime that it needs, one change of rank that leaves
+   the same clock best in its segment changes no device's reference. The exception is when two clocks
+   both get worse, or both get better, within a lifetime. A device may then compare the old rank of one
+   with the new rank of the other, and briefly follow the clock that isn't best.
+5. The same layout and seed always give the same report, whichever line endings the layout uses.
+6. A report never calls a wrong state settled. Each phase is judged by the lifetime in use and by all
+   that it needs, even if the default lifetime rides it out.
+7. A change that does nothing gives devices no more time to settle.
+8. The default lifetime is as long as each phase needs, or else longer than that phase lasts. The last
    phase always gets what it needs.
-8. A plain "Passed." never ends a report with a phase still settling or a warning about the lifetime, or
+9. A plain "Passed." never ends a report with a phase still settling or a warning about the lifetime, or
    a survey of a hall that starts in pieces.
-9. Devices' choices and phases' verdicts go by the lifetime in use and by what each phase needs in
-   full. Riding out a phase changes only the default and advised lifetime.
 10. A survey tries every single fault exactly once. It misses no single point of failure, and names
     none falsely.
 11. Each row of a survey has the times and counts of an ordinary run of that trial, whatever other
     trials were run.
-12. The survey's rules have no bearing on a run without `--survey`.
-13. In a hall that has long been settled, with the lifetime that it needs, a change of rank that leaves
-    the same clock best in its segment changes no device's reference.
-14. The rules for a change of rank have no bearing on a layout without one.
-15. A change that does nothing gives devices no more time to settle.
-16. A layout gets the same report whichever of the three line endings it uses.
 
 ## Other rules that a user would notice
 - All devices share one interval and one lifetime.
@@ -37,16 +33,16 @@
 - A device announces to a neighbor only after it has heard from it, so joining takes a round trip.
 - A device doesn't detect a cut link or a dead neighbor. It keeps that route until it expires.
 - While a restarted device waits, it announces its own clock and relays nothing. Devices whose only
-  path is through it may fall back to another clock meanwhile. That's the accepted price of rule 5.
+  path is through it may fall back to another clock meanwhile. That's the accepted price of rule 3.
   There's no wait at first power on.
 - For one lifetime after its rank gets worse, a device follows only a clock that beats its old rank, and
-  otherwise stays on its own. That's the price of rule 5 too. There's no such wait if it has heard from
+  otherwise stays on its own. That's the price of rule 3 too. There's no such wait if it has heard from
   nobody since it booted, as at 0s.
 - Of several ranks that a device is given at one time, only the last has any effect.
 - Devices compare announcements by the ranks that they carry. So while a reference's old and new ranks
   are both about, a device may briefly take another path to it, which counts as a switch.
-- Rule 13 is about one change. If two clocks get worse within a lifetime, the old rank of one may briefly
-  beat the new rank of the other, even if that one is still best.
+- A lapse counts even if it's mended in its own millisecond. A phase looks at every device before the
+  messages that are due at its start, so it may see such a lapse where a run without that phase wouldn't.
 - Timers may disagree on the time but run at one rate, and boot counts survive a crash.
 - Restarting a running device reboots it. Crashing one that's down, or cutting a cut link, does nothing.
 - Changes at the same time apply in the order that they're written, and before any message that's
