@@ -1,4 +1,4 @@
-import ./layout_file
+import ./helpers { hall_after, layout_of }
 
 // The triangle a, b, c, with the tail c, d, e. A device's Id is its place in the alphabet.
 const kite = """
@@ -14,18 +14,13 @@ const kite = """
   link d e
   """
 
-fn hall_after(changes: Str) -> Hall {
-  layout = layout_file.parse("{kite}\n{changes.replace("; ", "\n")}")
-  var hall = Hall(layout)
-  for event in layout.events { hall.apply(event.change) }
-  hall
-}
+fn kite_after(changes: Str) -> Hall { hall_after(layout_of("{kite}; {changes}")) }
 
 fn name(id: Id) -> Text { "abcde"[id..id + 1] }
 
 // Names each crash by its device, and each cut by its two ends.
 fn faults_after(changes: Str) -> Text {
-  names = single_faults(hall_after(changes)).map(fault => match fault {
+  names = single_faults(kite_after(changes)).map(fault => match fault {
     :crash(id) => name(id)
     :cut(link) => name(link.low) + name(link.high)
   })
@@ -46,7 +41,7 @@ test faults_after {
 
 // Gives the main piece's reference, and then the stranded devices.
 fn damage_by(changes: Str, fault: Fault) -> Text {
-  damage = Damage.of(hall_after(changes), fault)
+  damage = Damage.of(kite_after(changes), fault)
   reference = damage.reference.map(clock => name(clock.id)) else "-"
   "{reference}/{damage.stranded.map(id => name(id)).join("")}"
 }

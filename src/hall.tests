@@ -1,4 +1,4 @@
-import ./layout_file
+import ./helpers { hall_after, layout_of }
 
 // A square of a, b, d and c, with e hanging off d. a and e have equally good clocks.
 const square = """
@@ -16,11 +16,9 @@ const square = """
 
 // Gives each device's reference, neighbor and distance after `changes`.
 fn routes_after(changes: Str) -> Text {
-  layout = layout_file.parse("{square}\n{changes.replace("; ", "\n")}")
-  var hall = Hall(layout)
-  for event in layout.events { hall.apply(event.change) }
+  layout = layout_of("{square}; {changes}")
   names = layout.members.map(member => member.name)
-  words = hall.right_routes().map(right => match right {
+  words = hall_after(layout).right_routes().map(right => match right {
     some(route) => "{names[route.clock.id]}{names[route.via]}{route.links}"
     none => "down"
   })
@@ -44,7 +42,7 @@ test routes_after {
 }
 
 test "events at one time share a phase" {
-  layout = layout_file.parse("{square}\nat 2s crash a\nat 1s crash b\nat 2s heal")
+  layout = layout_of("{square}; at 2s crash a; at 1s crash b; at 2s heal")
   expect layout.phases().map(phase => (phase.start, phase.events.size))
     == [(0, 0), (1000, 1), (2000, 2)]
 }

@@ -1,17 +1,7 @@
 // These tests run the real main on a simulated machine.
 import server/scenarios { CommandResult, run_command, start_command, write_file }
-
-const hall_layout: [u8] = embed "../examples/hall.layout"
-
-const chain = """
-  device desk id 1 rank 1
-  device amp id 2 rank 2
-  device mic id 3 rank 3
-  link desk amp
-  link amp mic
-  """
-
-const trio = "{chain}\ndelay 0ms 0ms"
+import ./helpers { with_line_breaks }
+import ./samples { chain, gps_chain, hall_layout, sample_hall_without_events, trio }
 
 fn with_tool(scene: fn()) {
   scenarios.run(main, autostart: false, () => {
@@ -128,7 +118,7 @@ test "the sample hall settles in every phase, and its report depends only on the
 
 // Runs a layout with some lines added, and leaves the tables and blank lines out of its report.
 fn outline(layout: [u8], lines: Str) -> CommandResult {
-  result = run_command("-", input: "{layout.utf8_lossy()}\n{lines.replace("; ", "\n")}")
+  result = run_command("-", input: "{layout.utf8_lossy()}\n{with_line_breaks(lines)}")
   var stdout = ""
   for part in result.stdout.split_text("\n\n") {
     stdout.add("{part.cut_text("\n  device ").0.trim_end()}\n")
@@ -336,7 +326,7 @@ test "a report that can't be written exits with 3" with scenarios {
   })
 }
 
-const ring = """
+const ring_of_six = """
   device gps id 9 rank 1
   device desk id 2 rank 2
   device amp-a id 3 rank 5
@@ -406,7 +396,7 @@ test "a survey of a ring allows for its longest way round, and leaves out the en
 
     """
   with_tool(() => {
-    expect run_command("- --survey --seed 7", input: "{ring}\nloss 1%\nend 1s")
+    expect run_command("- --survey --seed 7", input: "{ring_of_six}\nloss 1%\nend 1s")
       == CommandResult { stdout: expected }
   })
 }
@@ -535,7 +525,7 @@ test "a survey with too short a lifetime warns, fails and lists the unstable row
 
     """
   with_tool(() => {
-    expect run_command("- --survey", input: "{ring}\nlifetime 400ms")
+    expect run_command("- --survey", input: "{ring_of_six}\nlifetime 400ms")
       == CommandResult { exit_code: 1, stdout: expected }
   })
 }
@@ -600,7 +590,7 @@ test "a survey says when power on is unstable" with scenarios {
 test "a survey refuses a trace, too long a need, and mistakes in what it leaves out"
     with scenarios {
   with_tool(() => {
-    expect run_command("- --survey --trace", input: ring)
+    expect run_command("- --survey --trace", input: ring_of_six)
       == refused("--survey can't be used with --trace (see --help)")
     expect run_command("- --survey", input: "{chain}\ninterval 30000y")
       == refused("the run would be too long to simulate")
@@ -609,20 +599,6 @@ test "a survey refuses a trace, too long a need, and mistakes in what it leaves 
     expect run_command("- --survey", input: "{chain}\nat 2s heal\nend 1s")
       == refused("'heal' comes after the end of the run")
   })
-}
-
-fn gps_chain(gps_rank: Int, changes: Str) -> Text {
-  """
-    device gps id 1 rank {gps_rank}
-    device desk id 2 rank 3
-    device backup id 3 rank 2
-    device amp id 4 rank 9
-    link gps desk
-    link desk backup
-    link backup amp
-    delay 2ms 2ms
-    {changes}
-    """
 }
 
 test "a clock that becomes the best takes over" with scenarios {
@@ -872,10 +848,6 @@ test "a change of rank needs a whole number" with scenarios {
     expect run_command("-", input: "device gps id 1 rank 1\nat 5s rank gps 1.5\n")
       == refused("line 2: '1.5' isn't a rank, such as 1")
   })
-}
-
-fn sample_hall_without_events() -> Text {
-  hall_layout.utf8_lossy().lines().filter(line => not line.starts_with("at ")).join("\n")
 }
 
 // The monitors lose the master at 10.761s.

@@ -1,13 +1,12 @@
 // Compares where simulated devices end up with a slow model that's written from the spec's words.
 import random
 import ./faults { Fault }
+import ./helpers { layout_of, run_text, timing_of }
 import ./layout { Link }
-import ./layout_file
 import ./offers { courses }
 import ./report
 import ./simulation { Outcome }
 import ./survey { Response, Survey }
-import ./timing { Timing }
 
 const unreachable = 1000
 
@@ -125,11 +124,6 @@ fn all_pairs(count: Size) -> List<(Int, Int)> {
   pairs
 }
 
-fn run_text(text: Str, seed: u64, is_traced: Bool = false) -> simulation.Run {
-  layout = layout_file.parse(text)
-  simulation.run(layout, Timing.of(layout), seed, is_traced: is_traced)
-}
-
 test "every wiring of four devices settles, before and after any one of them crashes" {
   set_time_limit(120s)
   for wiring in 0..64 {
@@ -179,7 +173,7 @@ test "a random layout settles after a random burst of trouble" (seed: u64) {
   model.expect_settled(run.outcomes[run.outcomes.size - 1])
 
   // The last phase settles in time with just the lifetime that it needs, whatever came before it.
-  needed = Timing.of(layout_file.parse(text)).needed_lifetimes[models.size - 1]
+  needed = timing_of(text).needed_lifetimes[models.size - 1]
   model.expect_settled(run_text("{text}lifetime {needed}ms", seed).outcomes[models.size - 1])
 
   // An earlier phase may be cut short, but it's never called settled or right when it wasn't.
@@ -218,12 +212,12 @@ test "a new rank in a settled hall changes a reference only where another clock 
 
   var lifetime = 1
   for stage in models {
-    lifetime = max(lifetime, Timing.of(layout_file.parse(stage.layout_text() + weather)).lifetime)
+    lifetime = max(lifetime, timing_of(stage.layout_text() + weather).lifetime)
   }
 
   var text = "{models[0].layout_text()}{weather}\n"
   for index, change in changes { text.add("at {3 * lifetime * (index + 1)}ms {change}\n") }
-  expect Timing.of(layout_file.parse(text)).lifetime == lifetime
+  expect timing_of(text).lifetime == lifetime
 
   outcomes = run_text(text, seed, is_traced: true).outcomes
   for phase in 1..models.size {
@@ -287,7 +281,7 @@ test "a phase is unstable just if a device is wrong after the time that the last
     at += rng.between(1, 1500)
   }
 
-  needs = Timing.of(layout_file.parse(text)).needed_lifetimes
+  needs = timing_of(text).needed_lifetimes
   var deadline = 0
   for phase, outcome in run_text(text, seed, is_traced: true).outcomes {
     if is_real[phase] { deadline = outcome.start + 2 * max(lifetime, needs[phase]) }
@@ -430,14 +424,14 @@ test "a survey of a random layout matches the model, and each row matches its re
   for _ in 0..rng.below(3) { text.add("{model.disturb(edit rng)}\n") }
 
   mishaps = model.mishaps()
-  var advised = Timing.of(layout_file.parse(text)).lifetime
+  var advised = timing_of(text).lifetime
   for mishap in mishaps {
-    advised = max(advised, Timing.of(layout_file.parse(text + mishap.words)).lifetime)
+    advised = max(advised, timing_of(text + mishap.words).lifetime)
   }
 
   own = if rng.chance(0.5) { rng.between(1, advised + 100) } else { advised }
   setting = if own == advised { "" } else { "lifetime {own}ms\n" }
-  survey = Survey.of(layout_file.parse("{text}{setting}at 50ms crash d0\nend 60ms"), seed)
+  survey = Survey.of(layout_of("{text}{setting}at 50ms crash d0\nend 60ms"), seed)
   expect survey.schedule.advised_lifetime == advised and survey.schedule.lifetime == own
   expect survey.trials.size == mishaps.size
   expect survey.is_success() or own < advised
@@ -477,7 +471,7 @@ test "a survey tells of just the segments that the hall starts in" (seed: u64) {
   )
   var text = model.layout_text()
   for _ in 0..rng.below(4) { text.add("{model.disturb(edit rng)}\n") }
-  layout = layout_file.parse("{text}at 1ms heal\nat 1ms crash d0")
+  layout = layout_of("{text}at 1ms heal\nat 1ms crash d0")
   lines = report.describe_survey(layout, seed, Survey.of(layout, seed)).lines()
   power_on = lines.find_where(line => line.starts_with("Power on")) else panic("it's left out")
   (next, last) = (lines[power_on + 1], lines[lines.size - 1])

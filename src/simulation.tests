@@ -1,33 +1,11 @@
-import ./layout_file
-
-// The ring desk, left, far, right. `far` has the second best clock.
-const ring = """
-  device desk id 1 rank 1
-  device left id 2 rank 3
-  device right id 3 rank 3
-  device far id 4 rank 2
-  link desk left
-  link desk right
-  link left far
-  link right far
-  """
-
-fn layout_of(text: Str) -> Layout { layout_file.parse(text.replace("; ", "\n")) }
-
-fn run_text(text: Str, seed: u64 = 1) -> Run {
-  layout = layout_of(text)
-  run(layout, Timing.of(layout), seed, is_traced: true)
-}
-
-fn run_ring(lines: Str, seed: u64 = 1) -> Run { run_text("{ring}\n{lines}", seed) }
-
-fn Outcome.references(self) -> List<Id?> { @routes.map(route => route?.reference) }
+import ./helpers { layout_of, references, run_ring, run_text, timing_of }
+import ./samples { pair, ring_of_four }
 
 test "when the reference crashes, each device moves to the next best within a lifetime" (
   seed: u64,
 ) {
   outcome = run_ring("lifetime 1s; at 5s crash desk", seed).outcomes[1]
-  expect outcome.references() == [none, 3, 3, 3]
+  expect references(outcome) == [none, 3, 3, 3]
   expect outcome.verdict is :settled(after) and 800 < after <= 1000
 }
 
@@ -41,7 +19,7 @@ test "a clock that gets worse gives way within a lifetime, and takes over when i
   seed: u64,
 ) {
   outcomes = run_ring("lifetime 1s; at 5s rank desk 7; at 20s rank desk 1", seed).outcomes
-  expect outcomes.map(outcome => outcome.references()) == [[0, 0, 0, 0], [3, 3, 3, 3], [0, 0, 0, 0]]
+  expect outcomes.map(outcome => references(outcome)) == [[0, 0, 0, 0], [3, 3, 3, 3], [0, 0, 0, 0]]
   expect outcomes[1].verdict == :settled(1000)
   expect outcomes[2].verdict is :settled(after) and after <= 210
 }
@@ -58,7 +36,7 @@ test "a rank that a device already has, or that's replaced at once, does nothing
 
 test "a rank lasts through a crash and a restart" {
   result = run_ring("at 5s rank left 0; at 6s crash left; at 7s restart left")
-  expect result.is_success() and result.outcomes[3].references() == [1, 1, 1, 1]
+  expect result.is_success() and references(result.outcomes[3]) == [1, 1, 1, 1]
 }
 
 test "devices are right before they've heard their reference's new rank" {
@@ -67,7 +45,7 @@ test "devices are right before they've heard their reference's new rank" {
 
 test "each side of a split picks its own reference, until it heals" {
   outcomes = run_ring("at 5s split left far; at 10s heal").outcomes
-  expect outcomes.map(outcome => outcome.references()) == [[0, 0, 0, 0], [0, 3, 0, 3], [0, 0, 0, 0]]
+  expect outcomes.map(outcome => references(outcome)) == [[0, 0, 0, 0], [0, 3, 0, 3], [0, 0, 0, 0]]
 }
 
 test "a dead clock's stragglers never bring it back" {
@@ -79,12 +57,12 @@ test "a dead clock's stragglers never bring it back" {
 }
 
 test "a dead clock's stragglers do arrive, long after it has expired, and change nothing" {
-  layout = layout_of("{ring}; lifetime 3s; repeat 50%; late 30% 20s; at 10s crash desk")
+  layout = layout_of("{ring_of_four}; lifetime 3s; repeat 50%; late 30% 20s; at 10s crash desk")
   var simulation = Simulation(layout, Timing.of(layout), 1, is_traced: true)
   simulation.start_announcing()
   phases = layout.phases()
   _ = simulation.run_phase(phases[0].events, 10_000, 6000, 0)
-  expect simulation.run_phase(phases[1].events, 13_000, 16_000, 0).references() == [none, 3, 3, 3]
+  expect references(simulation.run_phase(phases[1].events, 13_000, 16_000, 0)) == [none, 3, 3, 3]
 
   stragglers = simulation.arrivals_from(0)
   expect stragglers.size > 20 and stragglers.any(at => at > 25_000)
@@ -139,14 +117,14 @@ test "a seed repeats its run, and another seed gives another" {
 
 test "a device that never hears a live announcement is unstable, though it never switches" {
   outcome = run_ring("lifetime 1ms").outcomes[0]
-  expect outcome.references() == [0, 1, 2, 3] and outcome.verdict == :unstable
+  expect references(outcome) == [0, 1, 2, 3] and outcome.verdict == :unstable
 }
 
 // Looks at the devices themselves in every millisecond, with no help from reviews.
 test "the trace and the verdict agree with watching every device all the time" (seed: u64) {
   set_time_limit(120s)
   layout = layout_of("""
-    {ring}; interval 10ms; lifetime {20 + seed % 200}ms; delay 0ms 15ms; loss 20%; late 20% 300ms
+    {ring_of_four}; interval 10ms; lifetime {20 + seed % 200}ms; delay 0ms 15ms; loss 20%; late 20% 300ms
     at 150ms cut desk left; at 300ms crash desk; at 310ms restart far
     at 600ms restart desk; at 900ms rank desk 2; at 950ms rank desk 7; at 1200ms rank left 0
     end 1300ms
@@ -244,9 +222,9 @@ test "with a lifetime that's set, what comes after a phase has no bearing on its
 
 test "with a lifetime that's set, trouble that's over doesn't make the run longer" (seed: u64) {
   var rng = random.new(seed)
-  last = "{ring}; lifetime {rng.between(1, 5000)}ms; {draw_conditions(edit rng, 1000)}"
-  expect Timing.of(layout_of("{last}; {draw_conditions(edit rng, 0)}")).end
-    == Timing.of(layout_of("{last}; loss 100%")).end
+  last = "{ring_of_four}; lifetime {rng.between(1, 5000)}ms; {draw_conditions(edit rng, 1000)}"
+  expect timing_of("{last}; {draw_conditions(edit rng, 0)}").end
+    == timing_of("{last}; loss 100%").end
 }
 
 // The ring needs 330ms once the burst is over.
@@ -262,22 +240,20 @@ test "a burst of trouble slows a later failover by no more than the burst lasted
 }
 
 test "changes at one time apply in the order that they're written" {
-  expect run_ring("at 5s crash desk; at 5s restart desk").outcomes[1].references() == [0, 0, 0, 0]
-  expect run_ring("at 5s restart desk; at 5s crash desk").outcomes[1].references()
-    == [none, 3, 3, 3]
+  expect references(run_ring("at 5s crash desk; at 5s restart desk").outcomes[1]) == [0, 0, 0, 0]
+  expect references(run_ring("at 5s restart desk; at 5s crash desk").outcomes[1]) == [none, 3, 3, 3]
 }
 
 test "a run doesn't depend on the order of the devices and links, or on being traced" (seed: u64) {
   trouble = "loss 20%; at 9s crash desk; end 12s"
   var traced = run_ring(trouble, seed)
-  expect run_text("{ring.lines().reversed().join("; ")}; {trouble}", seed) == traced
+  expect run_text("{ring_of_four.lines().reversed().join("; ")}; {trouble}", seed, is_traced: true)
+    == traced
 
-  layout = layout_of("{ring}; {trouble}")
+  layout = layout_of("{ring_of_four}; {trouble}")
   for edit outcome in traced.outcomes { outcome.switches = [] }
   expect run(layout, Timing.of(layout), seed) == traced
 }
-
-const pair = "device desk id 1 rank 1; device amp id 2 rank 2; link desk amp"
 
 fn Simulation.apply_lines(edit self, lines: Str) { @apply(layout_of("{pair}; {lines}").events) }
 
@@ -371,7 +347,8 @@ test "a repeated message travels twice, and the earlier copy is the one that's h
 }
 
 test "a dead clock takes control through a message that outlived it, until that expires" {
-  outcome = run_text("{pair}; delay 1s 1s; lifetime 5s; at 1500ms crash desk").outcomes[1]
+  text = "{pair}; delay 1s 1s; lifetime 5s; at 1500ms crash desk"
+  outcome = run_text(text, is_traced: true).outcomes[1]
   expect outcome.switches.map(switch => (switch.device, switch.route?.reference))
     == [(0, none), (1, 0), (1, 1)]
   expect 2000 <= outcome.switches[1].at < 2200 and outcome.switches[2].at < 6500

@@ -1,19 +1,8 @@
+import ./helpers { layout_of }
 import ./layout { Link }
-import ./layout_file
+import ./samples { triangle }
 
-// It needs 220ms while it's healthy, and 330ms with a link to a cut.
-const triangle = """
-  device a id 1 rank 1
-  device b id 2 rank 2
-  device c id 3 rank 3
-  link a b
-  link b c
-  link c a
-  """
-
-fn triangle_with(lines: Str) -> Layout {
-  layout_file.parse("{triangle}\n{lines.replace("; ", "\n")}")
-}
+fn triangle_with(lines: Str) -> Layout { layout_of("{triangle}; {lines}") }
 
 fn schedule_with(lines: Str) -> Schedule {
   layout = triangle_with(lines)

@@ -1,17 +1,7 @@
-import ./layout_file
+import ./helpers { timing_of }
+import ./samples { triangle }
 
-const triangle = """
-  device a id 1 rank 1
-  device b id 2 rank 2
-  device c id 3 rank 3
-  link a b
-  link b c
-  link c a
-  """
-
-fn timing_with(lines: Str) -> Timing {
-  Timing.of(layout_file.parse("{triangle}\n{lines.replace("; ", "\n")}"))
-}
+fn timing_with(lines: Str) -> Timing { timing_of("{triangle}; {lines}") }
 
 fn lifetime_with(lines: Str) -> Int { timing_with(lines).lifetime }
 
@@ -85,7 +75,6 @@ test deadline_after {
   "", "late 0% 1s"                    => 11_000
 }
 
-// The triangle needs 220ms, or 330ms with a link cut, or 4020ms with `loss 50%`.
 test "the default lifetime rides out a brief phase, whatever makes its need long" {
   expect lifetime_with("at 1s loss 99%; at 2s loss 0%") == 1000 + 220
   expect lifetime_with("at 1s delay 2s 3s; at 2s delay 1ms 5ms") == 1000 + 220
