@@ -2,127 +2,11 @@
 import random
 import ./faults { Fault }
 import ./helpers { layout_of, run_text, timing_of }
-import ./layout { Link }
+import ./model { Mishap, Model, all_pairs, draw_model, weathers }
 import ./offers { courses }
 import ./report
-import ./simulation { Outcome }
+import ./simulation
 import ./survey { Response, Survey }
-
-const unreachable = 1000
-
-// Device number i is named di, and its identity is i.
-data Model { ranks: List<Int>, is_up: List<Bool>, wires: List<(Int, Int)>, is_cut: List<Bool> }
-
-fn Model.new(ranks: List<Int>, wires: List<(Int, Int)>) -> Model {
-  Model { ranks, is_up: ranks.map(_ => true), wires, is_cut: wires.map(_ => false) }
-}
-
-fn Model.layout_text(self) -> Text {
-  var text = ""
-  for id, rank in reverse @ranks { text.add("device d{id} id {id} rank {rank}\n") }
-  for (a, b) in @wires { text.add("link d{a} d{b}\n") }
-  text
-}
-
-// The number of links between each two devices, by Floyd and Warshall's method.
-fn Model.distances(self) -> List<List<Int>> {
-  count = @ranks.size
-  var links =
-    List.filled_by(count, a => List.filled_by(count, b => if a == b { 0 } else { unreachable }))
-  for index, (a, b) in @wires {
-    if @is_up[a] and @is_up[b] and not @is_cut[index] {
-      links[a][b] = 1
-      links[b][a] = 1
-    }
-  }
-
-  for middle in 0..count {
-    for a in 0..count {
-      for b in 0..count {
-        links[a][b] = min(links[a][b], links[a][middle] + links[middle][b])
-      }
-    }
-  }
-
-  links
-}
-
-fn Model.expect_settled(self, outcome: Outcome) {
-  expect outcome.verdict is :settled(_)
-  @expect_right(outcome)
-}
-
-fn Model.expect_right(self, outcome: Outcome) {
-  links = @distances()
-  for id, chosen in outcome.routes {
-    expect (chosen is not none) == @is_up[id]
-    route = chosen else continue
-    winner = route.reference
-    for other, rank in @ranks {
-      if links[id][other] < unreachable {
-        expect outcome.routes[other]?.reference == winner
-        expect @ranks[winner] < rank or (@ranks[winner] == rank and winner <= other)
-      }
-    }
-
-    expect route.links == links[id][winner]
-    if id != winner {
-      expect links[id][route.via] == 1 and links[route.via][winner] == route.links - 1
-      for lower in 0..route.via {
-        expect links[id][lower] != 1 or links[lower][winner] >= route.links
-      }
-    }
-  }
-}
-
-// Makes a random change to the model, and returns it in a layout's words.
-fn Model.disturb(edit self, edit rng: random.Rng) -> Text {
-  id = rng.below(@ranks.size)
-  match rng.below(11) {
-    0 => {
-      @is_up[id] = false
-      "crash d{id}"
-    }
-    1 | 2 => {
-      @is_up[id] = true
-      "restart d{id}"
-    }
-    3 | 4 if not @wires.is_empty() => {
-      index = rng.below(@wires.size)
-      @is_cut[index] = not @is_cut[index]
-      verb = if @is_cut[index] { "cut" } else { "mend" }
-      "{verb} d{@wires[index].0} d{@wires[index].1}"
-    }
-    5 => {
-      side = [id, rng.below(@ranks.size), rng.below(@ranks.size)]
-      for index, (a, b) in @wires {
-        if side.has(a) != side.has(b) { @is_cut[index] = true }
-      }
-
-      "split d{side[0]} d{side[1]} d{side[2]}"
-    }
-    8..=10 => @change_rank(edit rng)
-    else => {
-      @is_cut = @wires.map(_ => false)
-      "heal"
-    }
-  }
-}
-
-fn Model.change_rank(edit self, edit rng: random.Rng) -> Text {
-  id = rng.below(@ranks.size)
-  @ranks[id] = rng.between(-1, 4)
-  "rank d{id} {@ranks[id]}"
-}
-
-fn all_pairs(count: Size) -> List<(Int, Int)> {
-  var pairs = List<(Int, Int)>()
-  for a in 0..count {
-    for b in 0..a { pairs.push((a, b)) }
-  }
-
-  pairs
-}
 
 test "every wiring of four devices settles, before and after any one of them crashes" {
   set_time_limit(120s)
@@ -142,24 +26,11 @@ test "every wiring of four devices settles, before and after any one of them cra
   }
 }
 
-// Each of these is the network's conditions, in a layout's words.
-const weathers: List<Text> = [
-  "loss 0%\nrepeat 0%\ndelay 0ms 0ms\nlate 0% 0s",
-  "loss 0%\nrepeat 50%\ndelay 0ms 300ms\nlate 0% 0s",
-  "loss 0%\nrepeat 0%\ndelay 150ms 150ms\nlate 0% 0s",
-  "loss 30%\nrepeat 10%\ndelay 1ms 20ms\nlate 0% 0s",
-  "loss 5%\nrepeat 30%\ndelay 1ms 5ms\nlate 20% 30s",
-]
-
 test "a random layout settles after a random burst of trouble" (seed: u64) {
   set_time_limit(120s)
   var rng = random.new(seed)
-  count = rng.between(1, 8)
   density = 0.2 + 0.5 * rng.float()
-  var model = Model(
-    List.filled_by(count, _ => rng.below(3)),
-    all_pairs(count).filter(_ => rng.chance(density)),
-  )
+  var model = draw_model(edit rng, fewest: 1, most: 8, rank_count: 3, density: density)
   var text = model.layout_text(), at = 0, models = Map<Int, Model>()
   for _ in 0..rng.between(1, 10) {
     for line in weathers[rng.below(weathers.size)].lines() { text.add("at {at}ms {line}\n") }
@@ -183,19 +54,6 @@ test "a random layout settles after a random burst of trouble" (seed: u64) {
       models[outcome.start].expect_right(outcome)
     }
   }
-}
-
-fn draw_model(edit rng: random.Rng) -> Model {
-  count = rng.between(2, 7)
-  Model(List.filled_by(count, _ => rng.below(4)), all_pairs(count).filter(_ => rng.chance(0.45)))
-}
-
-fn Model.best_clock_for(self, id: Int) -> Int? {
-  links = @distances()
-  List
-    .filled_by(@ranks.size, other => other)
-    .filter(other => links[id][other] < unreachable)
-    .min_by(other => (@ranks[other], other))
 }
 
 test "a new rank in a settled hall changes a reference only where another clock is now best" (
@@ -295,26 +153,6 @@ test "a phase is unstable just if a device is wrong after the time that the last
   }
 }
 
-// Changes that together leave the model and its weather as they are.
-fn Model.idle_changes(self, weather: Str, edit rng: random.Rng) -> List<Text> {
-  id = rng.below(@ranks.size)
-  var choices: List<List<Text>> = [
-    ["rank d{id} {@ranks[id]}"],
-    ["rank d{id} 9", "rank d{id} {@ranks[id]}"],
-    ["loss 100%"] + weather.lines().map(line => "{line}"),
-  ]
-  if not @is_up[id] { choices.push(["crash d{id}"]) }
-  if not @is_cut.has(true) { choices.push(["split d{id}", "heal"]) }
-  for index, (a, b) in @wires {
-    (cut, mend) = ("cut d{a} d{b}", "mend d{a} d{b}")
-    if a == id {
-      choices.push(if @is_cut[index] { [mend, cut] } else { [cut, mend] })
-    }
-  }
-
-  choices[rng.below(choices.size)]
-}
-
 test "no changes that do nothing can save a run that's unstable" (seed: u64) {
   set_time_limit(120s)
   var rng = random.new(seed)
@@ -343,56 +181,6 @@ test "a long chain settles, on links that are as slow as they can be" {
   model.expect_settled(run.outcomes[0])
 }
 
-// A fault and its repair in a layout's words, the devices that it names, and the hall that it
-// leaves.
-data Mishap { fault: Fault, words: Text, repair: Text, named: List<Int>, after: Model }
-
-fn Model.mishaps(self) -> List<Mishap> {
-  var mishaps = List<Mishap>()
-  for id, is_up in @is_up {
-    var after = self
-    after.is_up[id] = false
-    (words, repair) = ("crash d{id}", "restart d{id}")
-    if is_up {
-      mishaps.push(Mishap { fault: :crash(id), words, repair, named: [id], after })
-    }
-  }
-
-  for index, (high, low) in @wires {
-    if @is_cut[index] or not @is_up[low] or not @is_up[high] { continue }
-    var after = self
-    after.is_cut[index] = true
-    (words, repair) = ("cut d{low} d{high}", "mend d{low} d{high}")
-    mishaps.push(Mishap {
-      fault: :cut(Link { low, high }),
-      words,
-      repair,
-      named: [low, high],
-      after,
-    })
-  }
-
-  mishaps
-}
-
-// The main piece's best clock, and the devices that are stranded.
-fn Model.damage_by(self, mishap: Mishap) -> (Int?, List<Int>) {
-  (before, after) = (@distances(), mishap.after.distances())
-  left = List
-    .filled_by(@ranks.size, id => id)
-    .filter(id => mishap.after.is_up[id] and before[mishap.named[0]][id] < unreachable)
-  var best: Int? = none, most = 0
-  for id in left.sorted_by(id => (@ranks[id], id)) {
-    size = left.count(other => after[id][other] < unreachable)
-    if size > most {
-      best = id
-      most = size
-    }
-  }
-
-  (best, left.filter(id => best is some(main) and after[main][id] == unreachable))
-}
-
 // Reads through a run's whole trace, and gives each phase's verdict and count of switched devices.
 fn responses(run: simulation.Run, mishap: Mishap) -> List<Response> {
   var references = Map<Int, Int>(), found = List<Response>()
@@ -417,9 +205,7 @@ fn responses(run: simulation.Run, mishap: Mishap) -> List<Response> {
 test "a survey of a random layout matches the model, and each row matches its replay" (seed: u64) {
   set_time_limit(120s)
   var rng = random.new(seed)
-  count = rng.between(1, 6)
-  var model =
-    Model(List.filled_by(count, _ => rng.below(3)), all_pairs(count).filter(_ => rng.chance(0.5)))
+  var model = draw_model(edit rng, fewest: 1, most: 6, rank_count: 3, density: 0.5)
   var text = "{model.layout_text()}loss {rng.below(2)}%\nrepeat 10%\nlate 1% 1s\n"
   for _ in 0..rng.below(3) { text.add("{model.disturb(edit rng)}\n") }
 
@@ -463,12 +249,8 @@ test "a survey of a random layout matches the model, and each row matches its re
 test "a survey tells of just the segments that the hall starts in" (seed: u64) {
   set_time_limit(120s)
   var rng = random.new(seed)
-  count = rng.between(1, 8)
   density = 0.6 * rng.float()
-  var model = Model(
-    List.filled_by(count, _ => rng.below(3)),
-    all_pairs(count).filter(_ => rng.chance(density)),
-  )
+  var model = draw_model(edit rng, fewest: 1, most: 8, rank_count: 3, density: density)
   var text = model.layout_text()
   for _ in 0..rng.below(4) { text.add("{model.disturb(edit rng)}\n") }
   layout = layout_of("{text}at 1ms heal\nat 1ms crash d0")
@@ -477,7 +259,7 @@ test "a survey tells of just the segments that the hall starts in" (seed: u64) {
   (next, last) = (lines[power_on + 1], lines[lines.size - 1])
 
   best = List
-    .filled_by(count, id => id)
+    .filled_by(model.ranks.size, id => id)
     .filter(id => model.is_up[id] and model.best_clock_for(id) == id)
     .sorted_by(id => (model.ranks[id], id))
   if best.size <= 1 {
