@@ -1,8 +1,6 @@
-import ./faults { Damage }
 import ./layout_file
 import ./offers { Clock, Route, courses }
 import ./simulation { Switch, Traffic, Verdict }
-import ./survey { Response, Schedule }
 
 // Two segments. Neither the order of the ids nor of the names is the order of the table.
 const layout_text = """
@@ -94,52 +92,4 @@ test "only a pass counts the phases that were still settling" {
   expect last_line([:unfinished, :unstable, :settled(0)]) == "FAILED. The run ended at 1s."
   expect last_line([:unfinished, :unconfirmed(0, 9)]) == "FAILED. The run ended at 1s."
   expect last_line([:settled(0), :unfinished]) == "FAILED. The run ended at 1s."
-}
-
-// The last row and the last line of a survey of `count` faults, which each strand `count` devices.
-fn survey_ending(count: Size) -> Text {
-  trial = Trial {
-    fault: :crash(0),
-    damage: Damage { reference: none, stranded: List.filled(count, 0) },
-    to_fault: Response { verdict: :settled(5), switched: count },
-    to_repair: Response { verdict: :unstable, switched: count + 1 },
-  }
-
-  schedule = Schedule { lifetime: 1, advised_lifetime: 1, fault_at: 3, repair_at: 6, end: 9 }
-  survey = Survey {
-    schedule,
-    power_on: :settled(0),
-    best_clocks: [],
-    trials: List.filled(count, trial),
-  }
-
-  report = describe_survey(layout_file.parse("device a id 1 rank 1"), 1, survey)
-  report.lines().last_items(3).join(" ").words().list().join(" ")
-}
-
-test "a survey's counts have commas, and only a sixth stranded device goes unnamed" {
-  expect survey_ending(5)
-    == "crash a - 5ms 5 NOT STABLE 6 a, a, a, a, a FAILED. Faults tried: 5. Single points of failure: 5."
-  expect survey_ending(1005)
-    == "crash a - 5ms 1,005 NOT STABLE 1,006 a, a, a, a, a and 1,000 more "
-      + "FAILED. Faults tried: 1,005. Single points of failure: 1,005."
-}
-
-// What a survey with no faults says of a hall in `count` segments.
-fn segment_lines(count: Size) -> List<Text> {
-  schedule = Schedule { lifetime: 1, advised_lifetime: 1, fault_at: 3, repair_at: 6, end: 9 }
-  best_clocks = List.filled(count, Clock { rank: 1, id: 0 })
-  survey = Survey { schedule, power_on: :settled(0), best_clocks, trials: [] }
-  report = describe_survey(layout_file.parse("device a id 1 rank 1"), 1, survey)
-  report.lines().filter(line => line.contains("segment")).map(line => "{line}")
-}
-
-test "a count of segments has commas, and only a sixth reference goes unnamed" {
-  expect segment_lines(each(0, 1)).is_empty()
-  expect segment_lines(5)[0]
-    == "The hall starts in 5 segments, with these references: a, a, a, a, a."
-  expect segment_lines(1005) == [
-    "The hall starts in 1,005 segments, with these references: a, a, a, a, a and 1,000 more.",
-    "Passed, but the hall starts in 1,005 segments. Faults tried: 0. Single points of failure: 0.",
-  ]
 }

@@ -1,12 +1,8 @@
 // Compares where simulated devices end up with a slow model that's written from the spec's words.
 import random
-import ./faults { Fault }
-import ./helpers { layout_of, run_text, timing_of }
-import ./model { Mishap, Model, all_pairs, draw_model, weathers }
+import ./helpers { run_text, timing_of }
+import ./model { Model, all_pairs, draw_model, weathers }
 import ./offers { courses }
-import ./report
-import ./simulation
-import ./survey { Response, Survey }
 
 test "every wiring of four devices settles, before and after any one of them crashes" {
   set_time_limit(120s)
@@ -179,95 +175,4 @@ test "a long chain settles, on links that are as slow as they can be" {
   model = Model(List.filled(40, 1), List.filled_by(39, id => (id, id + 1)))
   run = run_text("{model.layout_text()}delay 100ms 100ms", 1)
   model.expect_settled(run.outcomes[0])
-}
-
-// Reads through a run's whole trace, and gives each phase's verdict and count of switched devices.
-fn responses(run: simulation.Run, mishap: Mishap) -> List<Response> {
-  var references = Map<Int, Int>(), found = List<Response>()
-  for outcome in run.outcomes {
-    var switched = Set<Int>()
-    for switch in outcome.switches {
-      reference = switch.route?.reference else -1
-      is_victim = mishap.named == [switch.device]
-      if references.get(switch.device) != reference and not is_victim {
-        switched.add(switch.device)
-      }
-
-      references[switch.device] = reference
-    }
-
-    found.push(Response { verdict: outcome.verdict, switched: switched.size })
-  }
-
-  found
-}
-
-test "a survey of a random layout matches the model, and each row matches its replay" (seed: u64) {
-  set_time_limit(120s)
-  var rng = random.new(seed)
-  var model = draw_model(edit rng, fewest: 1, most: 6, rank_count: 3, density: 0.5)
-  var text = "{model.layout_text()}loss {rng.below(2)}%\nrepeat 10%\nlate 1% 1s\n"
-  for _ in 0..rng.below(3) { text.add("{model.disturb(edit rng)}\n") }
-
-  mishaps = model.mishaps()
-  var advised = timing_of(text).lifetime
-  for mishap in mishaps {
-    advised = max(advised, timing_of(text + mishap.words).lifetime)
-  }
-
-  own = if rng.chance(0.5) { rng.between(1, advised + 100) } else { advised }
-  setting = if own == advised { "" } else { "lifetime {own}ms\n" }
-  survey = Survey.of(layout_of("{text}{setting}at 50ms crash d0\nend 60ms"), seed)
-  expect survey.schedule.advised_lifetime == advised and survey.schedule.lifetime == own
-  expect survey.trials.size == mishaps.size
-  expect survey.is_success() or own < advised
-
-  step = 3 * max(own, advised)
-  var places = List<((Bool, Int, Int, Int, List<Int>), Fault)>()
-  for mishap in mishaps {
-    trial =
-      survey.trials.first_where(trial => trial.fault == mishap.fault) else panic("it's missed")
-    (reference, stranded) = model.damage_by(mishap)
-    expect trial.damage.reference?.id == reference
-    expect trial.damage.stranded.map(id => Int(id)) == stranded
-
-    events = "at {step}ms {mishap.words}\nat {2 * step}ms {mishap.repair}\nend {3 * step}ms"
-    replay = responses(run_text("{text}lifetime {own}ms\n{events}", seed, is_traced: true), mishap)
-    expect replay[0].verdict == survey.power_on
-    expect replay[1] == trial.to_fault and replay[2] == trial.to_repair
-    expect replay.all(response => response.verdict is :settled(_) | :unstable)
-
-    is_stable = replay[1..].all(response => response.verdict != :unstable)
-    place = (is_stable, -replay[1].switched, -stranded.size, Int(mishap.named.size), mishap.named)
-    places.push((place, mishap.fault))
-  }
-
-  expect survey.trials.map(trial => trial.fault)
-    == places.sorted_by(place => place.0).map(place => place.1)
-}
-
-test "a survey tells of just the segments that the hall starts in" (seed: u64) {
-  set_time_limit(120s)
-  var rng = random.new(seed)
-  density = 0.6 * rng.float()
-  var model = draw_model(edit rng, fewest: 1, most: 8, rank_count: 3, density: density)
-  var text = model.layout_text()
-  for _ in 0..rng.below(4) { text.add("{model.disturb(edit rng)}\n") }
-  layout = layout_of("{text}at 1ms heal\nat 1ms crash d0")
-  lines = report.describe_survey(layout, seed, Survey.of(layout, seed)).lines()
-  power_on = lines.find_where(line => line.starts_with("Power on")) else panic("it's left out")
-  (next, last) = (lines[power_on + 1], lines[lines.size - 1])
-
-  best = List
-    .filled_by(model.ranks.size, id => id)
-    .filter(id => model.is_up[id] and model.best_clock_for(id) == id)
-    .sorted_by(id => (model.ranks[id], id))
-  if best.size <= 1 {
-    expect next == "" and last.starts_with("Passed. ")
-  } else {
-    names = best.first_items(5).map(id => "d{id}").join(", ")
-    more = if best.size > 5 { " and {best.size - 5} more" } else { "" }
-    expect next == "The hall starts in {best.size} segments, with these references: {names}{more}."
-    expect last.starts_with("Passed, but the hall starts in {best.size} segments. ")
-  }
 }

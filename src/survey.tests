@@ -1,5 +1,8 @@
-import ./helpers { layout_of }
+// A survey's schedule, trials and verdict. What it prints is in survey_report.tests.
+import random
+import ./helpers { layout_of, run_text, timing_of }
 import ./layout { Link }
+import ./model { Mishap, draw_model }
 import ./samples { triangle }
 
 fn triangle_with(lines: Str) -> Layout { layout_of("{triangle}; {lines}") }
@@ -76,4 +79,69 @@ test "any one unstable phase fails a survey" {
   }
 
   expect not survey.is_success()
+}
+
+// Reads through a run's whole trace, and gives each phase's verdict and count of switched devices.
+fn responses(run: Run, mishap: Mishap) -> List<Response> {
+  var references = Map<Int, Int>(), found = List<Response>()
+  for outcome in run.outcomes {
+    var switched = Set<Int>()
+    for switch in outcome.switches {
+      reference = switch.route?.reference else -1
+      is_victim = mishap.named == [switch.device]
+      if references.get(switch.device) != reference and not is_victim {
+        switched.add(switch.device)
+      }
+
+      references[switch.device] = reference
+    }
+
+    found.push(Response { verdict: outcome.verdict, switched: switched.size })
+  }
+
+  found
+}
+
+test "a survey of a random layout matches the model, and each row matches its replay" (seed: u64) {
+  set_time_limit(120s)
+  var rng = random.new(seed)
+  var model = draw_model(edit rng, fewest: 1, most: 6, rank_count: 3, density: 0.5)
+  var text = "{model.layout_text()}loss {rng.below(2)}%\nrepeat 10%\nlate 1% 1s\n"
+  for _ in 0..rng.below(3) { text.add("{model.disturb(edit rng)}\n") }
+
+  mishaps = model.mishaps()
+  var advised = timing_of(text).lifetime
+  for mishap in mishaps {
+    advised = max(advised, timing_of(text + mishap.words).lifetime)
+  }
+
+  own = if rng.chance(0.5) { rng.between(1, advised + 100) } else { advised }
+  setting = if own == advised { "" } else { "lifetime {own}ms\n" }
+  survey = Survey.of(layout_of("{text}{setting}at 50ms crash d0\nend 60ms"), seed)
+  expect survey.schedule.advised_lifetime == advised and survey.schedule.lifetime == own
+  expect survey.trials.size == mishaps.size
+  expect survey.is_success() or own < advised
+
+  step = 3 * max(own, advised)
+  var places = List<((Bool, Int, Int, Int, List<Int>), Fault)>()
+  for mishap in mishaps {
+    trial =
+      survey.trials.first_where(trial => trial.fault == mishap.fault) else panic("it's missed")
+    (reference, stranded) = model.damage_by(mishap)
+    expect trial.damage.reference?.id == reference
+    expect trial.damage.stranded.map(id => Int(id)) == stranded
+
+    events = "at {step}ms {mishap.words}\nat {2 * step}ms {mishap.repair}\nend {3 * step}ms"
+    replay = responses(run_text("{text}lifetime {own}ms\n{events}", seed, is_traced: true), mishap)
+    expect replay[0].verdict == survey.power_on
+    expect replay[1] == trial.to_fault and replay[2] == trial.to_repair
+    expect replay.all(response => response.verdict is :settled(_) | :unstable)
+
+    is_stable = replay[1..].all(response => response.verdict != :unstable)
+    place = (is_stable, -replay[1].switched, -stranded.size, Int(mishap.named.size), mishap.named)
+    places.push((place, mishap.fault))
+  }
+
+  expect survey.trials.map(trial => trial.fault)
+    == places.sorted_by(place => place.0).map(place => place.1)
 }
