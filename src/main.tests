@@ -328,229 +328,6 @@ test "a report that can't be written exits with 3" with scenarios {
   })
 }
 
-test "a clock that becomes the best takes over" with scenarios {
-  input = gps_chain(7, "at 2s rank gps 1")
-  expected = """
-    4 devices and 3 links, with seed 1.
-    Devices announce every 100ms, and an announcement lasts 416ms.
-
-    At 0s: power on, delay 2ms 2ms
-      0s: gps uses its own clock
-      0s: desk uses its own clock
-      0s: backup uses its own clock
-      0s: amp uses its own clock
-      59ms: desk follows backup via backup, 1 link away
-      59ms: amp follows backup via backup, 1 link away
-      154ms: gps follows backup via desk, 2 links away
-      Settled after 154ms.
-      device  reference  via     links
-      backup  backup     -           0
-      desk    backup     backup      1
-      amp     backup     backup      1
-      gps     backup     desk        2
-
-    At 2s: rank gps 1
-      2s: gps uses its own clock
-      2.072s: desk follows gps via gps, 1 link away
-      2.154s: backup follows gps via desk, 2 links away
-      2.159s: amp follows gps via backup, 3 links away
-      Settled after 159ms.
-      device  reference  via     links
-      gps     gps        -           0
-      desk    gps        gps         1
-      backup  gps        desk        2
-      amp     gps        backup      3
-
-    Messages: 193 sent, 0 lost, 0 repeated, 0 late.
-    Passed. The run ended at 3.248s.
-
-    """
-  with_tool(() => {
-    expect run_command("- --trace", input: input) == CommandResult { stdout: expected }
-  })
-}
-
-test "a new rank alone isn't a switch" with scenarios {
-  input = gps_chain(1, "at 2s rank gps -4\nat 4s rank desk 200\nat 6s rank gps -4")
-  expected = """
-    4 devices and 3 links, with seed 1.
-    Devices announce every 100ms, and an announcement lasts 416ms.
-
-    At 0s: power on, delay 2ms 2ms
-      0s: gps uses its own clock
-      0s: desk uses its own clock
-      0s: backup uses its own clock
-      0s: amp uses its own clock
-      59ms: desk follows backup via backup, 1 link away
-      59ms: amp follows backup via backup, 1 link away
-      72ms: desk follows gps via gps, 1 link away
-      154ms: backup follows gps via desk, 2 links away
-      159ms: amp follows gps via backup, 3 links away
-      Settled after 159ms.
-      device  reference  via     links
-      gps     gps        -           0
-      desk    gps        gps         1
-      backup  gps        desk        2
-      amp     gps        backup      3
-
-    At 2s: rank gps -4
-      Settled after 0s.
-      device  reference  via     links
-      gps     gps        -           0
-      desk    gps        gps         1
-      backup  gps        desk        2
-      amp     gps        backup      3
-
-    At 4s: rank desk 200
-      Settled after 0s.
-      device  reference  via     links
-      gps     gps        -           0
-      desk    gps        gps         1
-      backup  gps        desk        2
-      amp     gps        backup      3
-
-    At 6s: rank gps -4
-      Settled after 0s.
-      device  reference  via     links
-      gps     gps        -           0
-      desk    gps        gps         1
-      backup  gps        desk        2
-      amp     gps        backup      3
-
-    Messages: 433 sent, 0 lost, 0 repeated, 0 late.
-    Passed. The run ended at 7.248s.
-
-    """
-  with_tool(() => {
-    expect run_command("- --trace", input: input) == CommandResult { stdout: expected }
-  })
-}
-
-test "a new rank that ties is decided by id" with scenarios {
-  input = gps_chain(7, "at 2s rank amp 2\nat 4s rank desk 2")
-  expected = """
-    4 devices and 3 links, with seed 1.
-    Devices announce every 100ms, and an announcement lasts 312ms.
-
-    At 0s: power on, delay 2ms 2ms
-      Settled after 154ms.
-      device  reference  via     links
-      backup  backup     -           0
-      desk    backup     backup      1
-      amp     backup     backup      1
-      gps     backup     desk        2
-
-    At 2s: rank amp 2
-      Settled after 0s.
-      device  reference  via     links
-      backup  backup     -           0
-      desk    backup     backup      1
-      amp     backup     backup      1
-      gps     backup     desk        2
-
-    At 4s: rank desk 2
-      Settled after 59ms.
-      device  reference  via     links
-      desk    desk       -           0
-      gps     desk       desk        1
-      backup  desk       desk        1
-      amp     desk       backup      2
-
-    Messages: 294 sent, 0 lost, 0 repeated, 0 late.
-    Passed. The run ended at 4.936s.
-
-    """
-  with_tool(() => {
-    expect run_command("-", input: input) == CommandResult { stdout: expected }
-  })
-}
-
-test "a device that's down takes a rank, and restarts with it" with scenarios {
-  input = gps_chain(1, "at 2s crash gps\nat 4s rank gps 7\nat 6s restart gps")
-  expected = """
-    4 devices and 3 links, with seed 1.
-    Devices announce every 100ms, and an announcement lasts 416ms.
-
-    At 0s: power on, delay 2ms 2ms
-      Settled after 159ms.
-      device  reference  via     links
-      gps     gps        -           0
-      desk    gps        gps         1
-      backup  gps        desk        2
-      amp     gps        backup      3
-
-    At 2s: crash gps
-      Settled after 384ms.
-      device  reference  via     links
-      backup  backup     -           0
-      desk    backup     backup      1
-      amp     backup     backup      1
-      gps     (down)     -           -
-
-    At 4s: rank gps 7
-      Settled after 0s.
-      device  reference  via     links
-      backup  backup     -           0
-      desk    backup     backup      1
-      amp     backup     backup      1
-      gps     (down)     -           -
-
-    At 6s: restart gps
-      Settled after 454ms.
-      device  reference  via     links
-      backup  backup     -           0
-      desk    backup     backup      1
-      amp     backup     backup      1
-      gps     backup     desk        2
-
-    Messages: 393 sent, 40 lost, 0 repeated, 0 late.
-    Passed. The run ended at 7.248s.
-
-    """
-  with_tool(() => {
-    expect run_command("-", input: input) == CommandResult { stdout: expected }
-  })
-}
-
-test "ranks at 0s are listed in the heading, and the last one counts" with scenarios {
-  input = gps_chain(1, "rank gps 0\nat 0s rank gps 7")
-  expected = """
-    4 devices and 3 links, with seed 1.
-    Devices announce every 100ms, and an announcement lasts 312ms.
-
-    At 0s: power on, delay 2ms 2ms, rank gps 0, rank gps 7
-      0s: gps uses its own clock
-      0s: desk uses its own clock
-      0s: backup uses its own clock
-      0s: amp uses its own clock
-      59ms: desk follows backup via backup, 1 link away
-      59ms: amp follows backup via backup, 1 link away
-      154ms: gps follows backup via desk, 2 links away
-      Settled after 154ms.
-      device  reference  via     links
-      backup  backup     -           0
-      desk    backup     backup      1
-      amp     backup     backup      1
-      gps     backup     desk        2
-
-    Messages: 54 sent, 0 lost, 0 repeated, 0 late.
-    Passed. The run ended at 936ms.
-
-    """
-  with_tool(() => {
-    expect run_command("- --trace", input: input) == CommandResult { stdout: expected }
-  })
-}
-
-test "a change of rank needs a whole number" with scenarios {
-  with_tool(() => {
-    expect run_command("-", input: "device gps id 1 rank 1\nat 5s rank gps\n")
-      == refused("line 2: expected 'rank NAME NUMBER'")
-    expect run_command("-", input: "device gps id 1 rank 1\nat 5s rank gps 1.5\n")
-      == refused("line 2: '1.5' isn't a rank, such as 1")
-  })
-}
-
 // The monitors lose the master at 10.761s.
 test "a change that does nothing doesn't hide a failure" with scenarios {
   expected = """

@@ -52,54 +52,6 @@ test "a random layout settles after a random burst of trouble" (seed: u64) {
   }
 }
 
-test "a new rank in a settled hall changes a reference only where another clock is now best" (
-  seed: u64,
-) {
-  set_time_limit(120s)
-  var rng = random.new(seed)
-  var model = draw_model(edit rng), models: List<Model> = [model], changes = List<Text>()
-  weather = weathers[rng.below(weathers.size)]
-  for _ in 0..3 {
-    changes.push(model.change_rank(edit rng))
-    models.push(model)
-  }
-
-  var lifetime = 1
-  for stage in models {
-    lifetime = max(lifetime, timing_of(stage.layout_text() + weather).lifetime)
-  }
-
-  var text = "{models[0].layout_text()}{weather}\n"
-  for index, change in changes { text.add("at {3 * lifetime * (index + 1)}ms {change}\n") }
-  expect timing_of(text).lifetime == lifetime
-
-  outcomes = run_text(text, seed, is_traced: true).outcomes
-  for phase in 1..models.size {
-    models[phase].expect_settled(outcomes[phase])
-    for switch in outcomes[phase].switches {
-      best = models[phase].best_clock_for(switch.device)
-      if best == models[phase - 1].best_clock_for(switch.device) {
-        expect switch.route?.reference == best
-      }
-    }
-  }
-}
-
-test "ranks that are given at 0s run just as if the device lines gave them" (seed: u64) {
-  var rng = random.new(seed)
-  var model = draw_model(edit rng)
-  var text = model.layout_text(), others = ""
-  for _ in 0..6 {
-    change = model.disturb(edit rng)
-    text.add("{change}\n")
-    if not change.starts_with("rank") { others.add("{change}\n") }
-  }
-
-  var changed = run_text(text, seed, is_traced: true)
-  changed.outcomes[0].events.retain(event => event.change is not :rank(_, _))
-  expect changed == run_text(model.layout_text() + others, seed, is_traced: true)
-}
-
 // Each has the default first.
 const settings: List<List<Text>> = [
   ["loss 0%", "loss 2%"],

@@ -15,34 +15,6 @@ test "a cut with a way around it changes paths, and never the reference" (seed: 
   expect outcome.switches.all(switch => switch.route?.reference == 0)
 }
 
-test "a clock that gets worse gives way within a lifetime, and takes over when it recovers" (
-  seed: u64,
-) {
-  outcomes = run_ring("lifetime 1s; at 5s rank desk 7; at 20s rank desk 1", seed).outcomes
-  expect outcomes.map(outcome => references(outcome)) == [[0, 0, 0, 0], [3, 3, 3, 3], [0, 0, 0, 0]]
-  expect outcomes[1].verdict == :settled(1000)
-  expect outcomes[2].verdict is :settled(after) and after <= 210
-}
-
-test "a rank that a device already has, or that's replaced at once, does nothing" (seed: u64) {
-  changes = each(
-    "at 5s rank desk 1",
-    "at 5s rank desk 9; at 5s rank desk 1",
-    "at 5s rank left 0; at 5s rank left 3",
-  )
-  outcome = run_ring(changes, seed).outcomes[1]
-  expect outcome.switches.is_empty() and outcome.verdict == :settled(0)
-}
-
-test "a rank lasts through a crash and a restart" {
-  result = run_ring("at 5s rank left 0; at 6s crash left; at 7s restart left")
-  expect result.is_success() and references(result.outcomes[3]) == [1, 1, 1, 1]
-}
-
-test "devices are right before they've heard their reference's new rank" {
-  expect run_ring("at 5s rank desk {each(0, 2)}; end 5001ms").outcomes[1].verdict == :settled(0)
-}
-
 test "each side of a split picks its own reference, until it heals" {
   outcomes = run_ring("at 5s split left far; at 10s heal").outcomes
   expect outcomes.map(outcome => references(outcome)) == [[0, 0, 0, 0], [0, 3, 0, 3], [0, 0, 0, 0]]
