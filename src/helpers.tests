@@ -1,9 +1,10 @@
 // Helpers that the tests of several subjects use. The layouts given to them may have "; " for a
 // line break.
+import random
 import ./hall { Hall }
 import ./layout { Layout }
 import ./layout_file
-import ./offers { Id }
+import ./offers { Id, Millis }
 import ./samples { ring_of_four }
 import ./simulation { Outcome, Run }
 import ./timing { Timing }
@@ -33,3 +34,15 @@ pub fn run_ring(lines: Str, seed: u64 = 1) -> Run {
 }
 
 pub fn references(outcome: Outcome) -> List<Id?> { outcome.routes.map(route => route?.reference) }
+
+// Sets every condition and link that bears on the ring of four's lifetime, at the time `at`.
+pub fn draw_conditions(edit rng: random.Rng, at: Millis) -> Text {
+  loss = [0, 5, 30, 90, 99, 100][rng.below(6)]
+  changes: List<Text> = [
+    "loss {loss}%",
+    "delay 0ms {rng.below(200)}ms",
+    "late {rng.below(50)}% {rng.below(5000)}ms",
+    if rng.chance(0.5) { "cut desk left" } else { "mend desk left" },
+  ]
+  changes.map(change => "at {at}ms {change}").join("; ")
+}

@@ -1,7 +1,7 @@
 // Tests of the command as a whole, and the helpers with which any test runs it.
 import server/scenarios { CommandResult, run_command, start_command, write_file }
 import ./helpers { with_line_breaks }
-import ./samples { chain, gps_chain, hall_layout, sample_hall_without_events, trio }
+import ./samples { chain, hall_layout, sample_hall_without_events, trio }
 
 // Runs `scene` on a simulated machine that has the real main, and the sample hall in the file
 // `hall`.
@@ -71,21 +71,6 @@ test "reports each phase, with a trace" with scenarios {
   })
 }
 
-test "a lifetime that's too short fails the run, and the report advises a longer one"
-    with scenarios {
-  with_tool(() => {
-    result = run_command("-", input: "{trio}\nlifetime 60ms")
-    expect result.exit_code == 1
-    for part in [
-      "A lifetime of 300ms is advised.",
-      "NOT STABLE",
-      "FAILED. The run ended at 900ms.",
-    ] {
-      expect result.stdout.contains(part)
-    }
-  })
-}
-
 test "a run that was unstable fails, even if it ends settled" with scenarios {
   with_tool(() => {
     result = run_command("-", input: "{trio}\nlifetime 60ms\nat 1s split amp")
@@ -130,134 +115,6 @@ test "the sample hall settles in every phase, and its report depends only on the
     expect result.exit_code == 0 and result.stdout.count("Settled after") == 5
     expect run_command("hall --seed 7") == result
     expect run_command("hall --seed 8").stdout.lines()[1..] != result.stdout.lines()[1..]
-  })
-}
-
-test "after a second of heavy loss, the sample hall still notices each fault" with scenarios {
-  expected = """
-    6 devices and 6 links, with seed 1.
-    Devices announce every 100ms, and an announcement lasts 3.55s.
-    At 0s: power on, loss 5%, repeat 2%, late 1% 20s
-      Settled after 359ms.
-    At 5s: loss 99%
-      Right after 0s, but not yet for the 11m34.55s that it takes to count as settled.
-    At 6s: loss 5%
-      Settled after 0s.
-    At 10s: cut desk left-amp
-      Settled after 3.415s.
-    At 20s: crash master
-      Settled after 3.516s.
-    At 30s: split stagebox monitors left-amp
-      Settled after 3.496s.
-    At 40s: heal, restart master
-      Settled after 260ms.
-    Messages: 5,875 sent, 1,363 lost, 97 repeated, 47 late.
-    Passed. The run ended at 50.65s.
-    """
-  with_tool(() => {
-    expect outline(hall_layout, "at 5s loss 99%; at 6s loss 5%")
-      == CommandResult { stdout: expected }
-  })
-}
-
-test "two kinds of brief trouble in a row are ridden out together" with scenarios {
-  lines = """
-    at 2s loss 99%; at 2500ms loss 0%; at 2500ms delay 2s 3s
-    at 3200ms delay 1ms 5ms; at 10s crash desk
-    """
-  expected = """
-    3 devices and 2 links, with seed 1.
-    Devices announce every 100ms, and an announcement lasts 1.53s.
-    At 0s: power on
-      Settled after 155ms.
-    At 2s: loss 99%
-      Right after 0s, but not yet for the 6m52.53s that it takes to count as settled.
-    At 2.5s: loss 0%, delay 2s 3s
-      Right after 0s, but not yet for the 18.3s that it takes to count as settled.
-    At 3.2s: delay 1ms 5ms
-      Settled after 0s.
-    At 10s: crash desk
-      Settled after 1.497s.
-    Messages: 538 sent, 66 lost, 0 repeated, 0 late.
-    Passed. The run ended at 14.59s.
-    """
-  with_tool(() => {
-    expect outline(chain, lines) == CommandResult { stdout: expected }
-  })
-}
-
-test "trouble that lasts gets the lifetime that it needs" with scenarios {
-  expected = """
-    3 devices and 2 links, with seed 1.
-    Devices announce every 100ms, and an announcement lasts 6.03s.
-    At 0s: power on
-      Settled after 155ms.
-    At 2s: loss 50%
-      Settled after 0s.
-    At 1m0s: loss 0%
-      Settled after 0s.
-    Messages: 3,124 sent, 1,179 lost, 0 repeated, 0 late.
-    Passed. The run ended at 1m18.09s.
-    """
-  with_tool(() => {
-    expect outline(chain, "at 2s loss 50%; at 1m loss 0%") == CommandResult { stdout: expected }
-  })
-}
-
-test "an early end doesn't make the last phase a brief one" with scenarios {
-  expected = """
-    3 devices and 2 links, with seed 1.
-    Devices announce every 100ms, and an announcement lasts 4.02s.
-    At 0s: power on
-      Settled after 155ms.
-    At 2s: loss 50%, crash desk
-      Still settling at 3s.
-    Messages: 110 sent, 19 lost, 0 repeated, 0 late.
-    FAILED. The run ended at 3s.
-    """
-  with_tool(() => {
-    expect outline(chain, "at 2s loss 50%; at 2s crash desk; end 3s")
-      == CommandResult { exit_code: 1, stdout: expected }
-  })
-}
-
-test "a lifetime just below the default gets the warning" with scenarios {
-  expected = """
-    3 devices and 2 links, with seed 1.
-    Devices announce every 100ms, and an announcement lasts 1.329s.
-    That may be too short for this layout. A lifetime of 1.33s is advised.
-    At 0s: power on
-      Settled after 155ms.
-    At 2s: loss 99%
-      Right after 0s, but not yet for the 6m52.53s that it takes to count as settled.
-    At 3s: loss 0%
-      Settled after 0s.
-    Messages: 280 sent, 40 lost, 0 repeated, 0 late.
-    Passed, but the lifetime may be too short. The run ended at 6.987s.
-    """
-  with_tool(() => {
-    expect outline(chain, "at 2s loss 99%; at 3s loss 0%; lifetime 1329ms")
-      == CommandResult { stdout: expected }
-  })
-}
-
-test "a lifetime that equals the default gets no warning, though a phase needs more"
-    with scenarios {
-  expected = """
-    3 devices and 2 links, with seed 1.
-    Devices announce every 100ms, and an announcement lasts 1.33s.
-    At 0s: power on
-      Settled after 155ms.
-    At 2s: loss 99%
-      Right after 0s, but not yet for the 6m52.53s that it takes to count as settled.
-    At 3s: loss 0%
-      Settled after 0s.
-    Messages: 280 sent, 40 lost, 0 repeated, 0 late.
-    Passed. The run ended at 6.99s.
-    """
-  with_tool(() => {
-    expect outline(chain, "at 2s loss 99%; at 3s loss 0%; lifetime 1330ms")
-      == CommandResult { stdout: expected }
   })
 }
 
@@ -400,17 +257,6 @@ test "a change that does nothing doesn't hide a lapse in its own millisecond" wi
   })
 }
 
-test "a pass with too short a lifetime says so in its last line" with scenarios {
-  with_tool(() => {
-    input = "{sample_hall_without_events()}\nlifetime 600ms"
-    result = run_command("-", input: input)
-    expect result.exit_code == 0
-    expect result.stdout.ends_with(
-      "\nPassed, but the lifetime may be too short. The run ended at 7.65s.\n"
-    )
-  })
-}
-
 test "a harmless change gets the usual time to settle, though the pass isn't plain" with scenarios {
   expected = """
     6 devices and 6 links, with seed 1.
@@ -426,93 +272,6 @@ test "a harmless change gets the usual time to settle, though the pass isn't pla
   with_tool(() => {
     expect outline(sample_hall_without_events(), "lifetime 500ms; end 20s; at 8s rank monitors 3")
       == CommandResult { stdout: expected }
-  })
-}
-
-test "the lifetime comes second to a phase that was still settling" with scenarios {
-  lines = "lifetime 400ms; at 2s crash gps; at 2.1s crash gps; at 5s restart amp"
-  expected = """
-    4 devices and 3 links, with seed 1.
-    Devices announce every 100ms, and an announcement lasts 400ms.
-    That may be too short for this layout. A lifetime of 416ms is advised.
-    At 0s: power on, delay 2ms 2ms
-      Settled after 159ms.
-    At 2s: crash gps
-      Still settling at 2.1s.
-    At 2.1s: crash gps
-      Settled after 268ms.
-    At 5s: restart amp
-      Settled after 459ms.
-    Messages: 330 sent, 42 lost, 0 repeated, 0 late.
-    Passed, but 1 of 4 phases was still settling, and the lifetime may be too short. The run ended at 6.2s.
-    """
-  with_tool(() => {
-    expect outline(gps_chain(1, ""), lines) == CommandResult { stdout: expected }
-  })
-}
-
-test "in a survey, the lifetime comes second to the hall's segments" with scenarios {
-  input = """
-    device amp1 id 9 rank 5
-    device amp2 id 8 rank 5
-    device amp3 id 7 rank 5
-    device amp4 id 6 rank 5
-    device amp5 id 5 rank 5
-    device amp6 id 4 rank 5
-    device desk id 20 rank 2
-    device gps id 21 rank 1
-    device spare id 22 rank 0
-    link desk gps
-    crash spare
-    lifetime 200ms
-    """
-  expected = """
-    9 devices and 1 link, with seed 1.
-    Devices announce every 100ms, and an announcement lasts 200ms.
-    That may be too short for this layout. A lifetime of 220ms is advised.
-    Each trial has its fault at 660ms, its repair at 1.32s and its end at 1.98s.
-    Power on: settled after 41ms.
-    The hall starts in 7 segments, with these references: gps, amp6, amp5, amp4, amp3 and 2 more.
-
-      fault         reference  settled  switched  repaired  switched  stranded
-      cut desk gps  gps        175ms           1  21ms             1  desk
-      crash gps     desk       175ms           1  120ms            1  -
-      crash amp6    -          0s              0  0s               0  -
-      crash amp5    -          0s              0  0s               0  -
-      crash amp4    -          0s              0  0s               0  -
-      crash amp3    -          0s              0  0s               0  -
-      crash amp2    -          0s              0  0s               0  -
-      crash amp1    -          0s              0  0s               0  -
-      crash desk    gps        0s              0  219ms            0  -
-
-    Passed, but the hall starts in 7 segments, and the lifetime may be too short. Faults tried: 9. Single points of failure: 1.
-
-    """
-  with_tool(() => {
-    expect run_command("- --survey", input: input) == CommandResult { stdout: expected }
-  })
-}
-
-// The chain is advised a lifetime of 330ms, or 220ms once it's cut.
-test "a pass ends with every warning that its report has, and a failure with none" with scenarios {
-  command = each("-", "- --survey")
-  lifetime = each("", "lifetime 1ms", "lifetime 219ms", "lifetime 329ms", "lifetime 330ms")
-  trouble = each("", "cut amp mic", "at 1s crash desk\nat 1001ms restart desk", "end 10ms")
-  with_tool(() => {
-    result = run_command(command, input: "{chain}\n{lifetime}\n{trouble}")
-    (body, some(last)) = result.stdout.trim_end().cut_last('\n') else panic("there's no report")
-    warnings = [
-      ("Still settling", "still settling"),
-      ("The hall starts in", "the hall starts in"),
-      ("may be too short", "the lifetime may be too short"),
-    ]
-    if result.exit_code == 0 {
-      is_warned = warnings.any(((warning, _)) => body.contains(warning))
-      expect last.starts_with(if is_warned { "Passed, but " } else { "Passed. " })
-      for (warning, caveat) in warnings { expect last.contains(caveat) == body.contains(warning) }
-    } else {
-      expect result.exit_code == 1 and last.starts_with("FAILED. ") and not last.contains("but")
-    }
   })
 }
 

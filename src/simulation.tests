@@ -1,4 +1,4 @@
-import ./helpers { layout_of, references, run_ring, run_text, timing_of }
+import ./helpers { draw_conditions, layout_of, references, run_ring, run_text }
 import ./samples { pair, ring_of_four }
 
 test "when the reference crashes, each device moves to the next best within a lifetime" (
@@ -170,18 +170,6 @@ test "devices get two of the advised lifetimes to settle, and no more" {
   expect run_ring("lifetime 1ms; at 600ms heal; end 661ms").outcomes[1].verdict == :unstable
 }
 
-// Sets every condition and link that bears on the lifetime that's needed, at the time `at`.
-fn draw_conditions(edit rng: random.Rng, at: Millis) -> Text {
-  loss = [0, 5, 30, 90, 99, 100][rng.below(6)]
-  changes: List<Text> = [
-    "loss {loss}%",
-    "delay 0ms {rng.below(200)}ms",
-    "late {rng.below(50)}% {rng.below(5000)}ms",
-    if rng.chance(0.5) { "cut desk left" } else { "mend desk left" },
-  ]
-  changes.map(change => "at {at}ms {change}").join("; ")
-}
-
 test "with a lifetime that's set, what comes after a phase has no bearing on its outcome" (
   seed: u64,
 ) {
@@ -190,25 +178,6 @@ test "with a lifetime that's set, what comes after a phase has no bearing on its
   first = "lifetime {rng.between(1, 1000)}ms; {draw_conditions(edit rng, 0)}; end {end}ms"
   expect run_ring("{first}; {draw_conditions(edit rng, end)}", seed).outcomes[0].verdict
     == run_ring(first, seed).outcomes[0].verdict
-}
-
-test "with a lifetime that's set, trouble that's over doesn't make the run longer" (seed: u64) {
-  var rng = random.new(seed)
-  last = "{ring_of_four}; lifetime {rng.between(1, 5000)}ms; {draw_conditions(edit rng, 1000)}"
-  expect timing_of("{last}; {draw_conditions(edit rng, 0)}").end
-    == timing_of("{last}; loss 100%").end
-}
-
-// The ring needs 330ms once the burst is over.
-test "a burst of trouble slows a later failover by no more than the burst lasted" (seed: u64) {
-  var rng = random.new(seed)
-  (start, length) = (rng.below(2000), rng.between(1, 3000))
-  calm = ["loss 0%", "delay 1ms 5ms", "late 0% 0s", "heal"]
-    .map(change => "at {start + length}ms {change}")
-    .join("; ")
-  result = run_ring("{draw_conditions(edit rng, start)}; {calm}; at 10s crash desk", seed)
-  expect result.is_success()
-  expect result.outcomes.last()?.verdict is some(:settled(after)) and after <= length + 330
 }
 
 test "changes at one time apply in the order that they're written" {

@@ -1,7 +1,13 @@
-import ./helpers { timing_of }
-import ./samples { triangle }
+// The default lifetime and the default end. The warning about a shorter lifetime is in
+// lifetime_warning.tests.
+import random
+import server/scenarios { CommandResult }
+import ./helpers { draw_conditions, run_ring, timing_of }
+import ./main { outline, with_tool }
+import ./samples { chain, hall_layout, ring_of_four, triangle }
 
-fn timing_with(lines: Str) -> Timing { timing_of("{triangle}; {lines}") }
+// The timing of the triangle, with `lines` added.
+pub fn timing_with(lines: Str) -> Timing { timing_of("{triangle}; {lines}") }
 
 fn lifetime_with(lines: Str) -> Int { timing_with(lines).lifetime }
 
@@ -111,4 +117,113 @@ test "a lifetime or a run that's too long to represent is refused" {
   expect timing_with("interval 30000y") fails TooLong {}
   expect timing_with("interval 10000y") fails TooLong {}
   expect timing_with("delay 0s 10000y; at 1s delay 1ms 5ms") fails TooLong {}
+}
+
+test "with a lifetime that's set, trouble that's over doesn't make the run longer" (seed: u64) {
+  var rng = random.new(seed)
+  last = "{ring_of_four}; lifetime {rng.between(1, 5000)}ms; {draw_conditions(edit rng, 1000)}"
+  expect timing_of("{last}; {draw_conditions(edit rng, 0)}").end
+    == timing_of("{last}; loss 100%").end
+}
+
+// The ring needs 330ms once the burst is over.
+test "a burst of trouble slows a later failover by no more than the burst lasted" (seed: u64) {
+  var rng = random.new(seed)
+  (start, length) = (rng.below(2000), rng.between(1, 3000))
+  calm = ["loss 0%", "delay 1ms 5ms", "late 0% 0s", "heal"]
+    .map(change => "at {start + length}ms {change}")
+    .join("; ")
+  result = run_ring("{draw_conditions(edit rng, start)}; {calm}; at 10s crash desk", seed)
+  expect result.is_success()
+  expect result.outcomes.last()?.verdict is some(:settled(after)) and after <= length + 330
+}
+
+// What the command prints.
+
+test "after a second of heavy loss, the sample hall still notices each fault" with scenarios {
+  expected = """
+    6 devices and 6 links, with seed 1.
+    Devices announce every 100ms, and an announcement lasts 3.55s.
+    At 0s: power on, loss 5%, repeat 2%, late 1% 20s
+      Settled after 359ms.
+    At 5s: loss 99%
+      Right after 0s, but not yet for the 11m34.55s that it takes to count as settled.
+    At 6s: loss 5%
+      Settled after 0s.
+    At 10s: cut desk left-amp
+      Settled after 3.415s.
+    At 20s: crash master
+      Settled after 3.516s.
+    At 30s: split stagebox monitors left-amp
+      Settled after 3.496s.
+    At 40s: heal, restart master
+      Settled after 260ms.
+    Messages: 5,875 sent, 1,363 lost, 97 repeated, 47 late.
+    Passed. The run ended at 50.65s.
+    """
+  with_tool(() => {
+    expect outline(hall_layout, "at 5s loss 99%; at 6s loss 5%")
+      == CommandResult { stdout: expected }
+  })
+}
+
+test "two kinds of brief trouble in a row are ridden out together" with scenarios {
+  lines = """
+    at 2s loss 99%; at 2500ms loss 0%; at 2500ms delay 2s 3s
+    at 3200ms delay 1ms 5ms; at 10s crash desk
+    """
+  expected = """
+    3 devices and 2 links, with seed 1.
+    Devices announce every 100ms, and an announcement lasts 1.53s.
+    At 0s: power on
+      Settled after 155ms.
+    At 2s: loss 99%
+      Right after 0s, but not yet for the 6m52.53s that it takes to count as settled.
+    At 2.5s: loss 0%, delay 2s 3s
+      Right after 0s, but not yet for the 18.3s that it takes to count as settled.
+    At 3.2s: delay 1ms 5ms
+      Settled after 0s.
+    At 10s: crash desk
+      Settled after 1.497s.
+    Messages: 538 sent, 66 lost, 0 repeated, 0 late.
+    Passed. The run ended at 14.59s.
+    """
+  with_tool(() => {
+    expect outline(chain, lines) == CommandResult { stdout: expected }
+  })
+}
+
+test "trouble that lasts gets the lifetime that it needs" with scenarios {
+  expected = """
+    3 devices and 2 links, with seed 1.
+    Devices announce every 100ms, and an announcement lasts 6.03s.
+    At 0s: power on
+      Settled after 155ms.
+    At 2s: loss 50%
+      Settled after 0s.
+    At 1m0s: loss 0%
+      Settled after 0s.
+    Messages: 3,124 sent, 1,179 lost, 0 repeated, 0 late.
+    Passed. The run ended at 1m18.09s.
+    """
+  with_tool(() => {
+    expect outline(chain, "at 2s loss 50%; at 1m loss 0%") == CommandResult { stdout: expected }
+  })
+}
+
+test "an early end doesn't make the last phase a brief one" with scenarios {
+  expected = """
+    3 devices and 2 links, with seed 1.
+    Devices announce every 100ms, and an announcement lasts 4.02s.
+    At 0s: power on
+      Settled after 155ms.
+    At 2s: loss 50%, crash desk
+      Still settling at 3s.
+    Messages: 110 sent, 19 lost, 0 repeated, 0 late.
+    FAILED. The run ended at 3s.
+    """
+  with_tool(() => {
+    expect outline(chain, "at 2s loss 50%; at 2s crash desk; end 3s")
+      == CommandResult { exit_code: 1, stdout: expected }
+  })
 }
