@@ -1,7 +1,7 @@
 // Tests of the command as a whole, and the helpers with which any test runs it.
 import server/scenarios { CommandResult, run_command, start_command, write_file }
 import ./helpers { with_line_breaks }
-import ./samples { chain, hall_layout, sample_hall_without_events, trio }
+import ./samples { chain, hall_layout, trio }
 
 // Runs `scene` on a simulated machine that has the real main, and the sample hall in the file
 // `hall`.
@@ -68,43 +68,6 @@ test "reports each phase, with a trace" with scenarios {
   with_tool(() => {
     input = "{trio}\nat 1s crash desk\nat 1050ms restart amp"
     expect run_command("- --trace", input: input) == CommandResult { stdout: expected }
-  })
-}
-
-test "a run that was unstable fails, even if it ends settled" with scenarios {
-  with_tool(() => {
-    result = run_command("-", input: "{trio}\nlifetime 60ms\nat 1s split amp")
-    expect result.stdout.count("NOT STABLE") == 1 and result.stdout.count("Settled after") == 1
-    expect result.exit_code == 1 and result.stdout.ends_with("FAILED. The run ended at 1.3s.\n")
-  })
-}
-
-test "a later burst of loss doesn't excuse an unstable phase, or drag the run out" with scenarios {
-  with_tool(() => {
-    trouble = "lifetime 250ms\nloss 30%\nat 1m loss 0%\nat 70s loss 99%\nat 71s loss 0%"
-    result = run_command("-", input: "{trio}\ninterval 50ms\n{trouble}")
-    expect result.stdout.count("NOT STABLE") == 1
-    expect result.exit_code == 1 and result.stdout.ends_with("FAILED. The run ended at 1m11.75s.\n")
-  })
-}
-
-test "a run doesn't pass by ending just as its flapping devices happen to be right" with scenarios {
-  with_tool(() => {
-    result = run_command("-", input: "{trio}\nlifetime 90ms\nend 555ms")
-    expect not result.stdout.contains("(expected:")
-    expect not result.stdout.contains("Settled")
-    expect result.stdout.lines()
-      .has("  Right after 552ms, but not yet for the 300ms that it takes to count as settled.")
-    expect result.exit_code == 1 and result.stdout.ends_with("FAILED. The run ended at 555ms.\n")
-  })
-}
-
-test "a run that ends before it has settled fails" with scenarios {
-  with_tool(() => {
-    result = run_command("-", input: "{trio}\nend 10ms")
-    expect result.stdout.contains("Still settling at 10ms.")
-      and not result.stdout.contains("Settled")
-    expect result.exit_code == 1 and result.stdout.ends_with("FAILED. The run ended at 10ms.\n")
   })
 }
 
@@ -182,96 +145,6 @@ test "a report that can't be written exits with 3" with scenarios {
     process = start_command("hall")
     process.close_output()
     expect process.wait_for_exit(1m) == 3
-  })
-}
-
-// The monitors lose the master at 10.761s.
-test "a change that does nothing doesn't hide a failure" with scenarios {
-  expected = """
-    6 devices and 6 links, with seed 1.
-    Devices announce every 100ms, and an announcement lasts 500ms.
-    That may be too short for this layout. A lifetime of 2.55s is advised.
-
-    At 0s: power on, loss 5%, repeat 2%, late 1% 20s
-      Settled after 3.462s.
-      device     reference  via       links
-      master     master     -             0
-      desk       master     master        1
-      left-amp   master     desk          2
-      right-amp  master     desk          2
-      stagebox   master     left-amp      3
-      monitors   master     stagebox      4
-
-    At 8s: heal
-      NOT STABLE: devices were wrong after they'd had time to settle. At 20s:
-      device     reference  via       links
-      master     master     -             0
-      desk       master     master        1
-      left-amp   master     desk          2
-      right-amp  master     desk          2
-      stagebox   master     left-amp      3
-      monitors   master     stagebox      4
-
-    Messages: 2,400 sent, 125 lost, 41 repeated, 20 late.
-    FAILED. The run ended at 20s.
-
-    """
-  with_tool(() => {
-    input = "{sample_hall_without_events()}\nlifetime 500ms\nend 20s\nat 8s heal"
-    expect run_command("-", input: input) == CommandResult { exit_code: 1, stdout: expected }
-  })
-}
-
-test "changes that do nothing hide no failure if they come in a row, or cancel out" with scenarios {
-  lines = """
-    lifetime 500ms; end 20s; at 7s rank master 1
-    at 8s cut desk left-amp; at 8s mend desk left-amp; at 9s loss 5%
-    """
-  expected = """
-    6 devices and 6 links, with seed 1.
-    Devices announce every 100ms, and an announcement lasts 500ms.
-    That may be too short for this layout. A lifetime of 2.55s is advised.
-    At 0s: power on, loss 5%, repeat 2%, late 1% 20s
-      Settled after 3.462s.
-    At 7s: rank master 1
-      Right after 0s, but not yet for the 2.55s that it takes to count as settled.
-    At 8s: cut desk left-amp, mend desk left-amp
-      Right after 0s, but not yet for the 2.55s that it takes to count as settled.
-    At 9s: loss 5%
-      NOT STABLE: devices were wrong after they'd had time to settle. At 20s:
-    Messages: 2,400 sent, 125 lost, 41 repeated, 20 late.
-    FAILED. The run ended at 20s.
-    """
-  with_tool(() => {
-    expect outline(sample_hall_without_events(), lines)
-      == CommandResult { exit_code: 1, stdout: expected }
-  })
-}
-
-// Here the monitors' only lapse begins and ends at 14.092s.
-test "a change that does nothing doesn't hide a lapse in its own millisecond" with scenarios {
-  with_tool(() => {
-    input = "{sample_hall_without_events()}\nlifetime 500ms\nend 20s\nat 14.092s heal"
-    result = run_command("- --seed 79", input: input)
-    expect result.exit_code == 1 and result.stdout.contains("At 14.092s: heal\n  NOT STABLE")
-  })
-}
-
-test "a harmless change gets the usual time to settle, though the pass isn't plain" with scenarios {
-  expected = """
-    6 devices and 6 links, with seed 1.
-    Devices announce every 100ms, and an announcement lasts 500ms.
-    That may be too short for this layout. A lifetime of 2.55s is advised.
-    At 0s: power on, loss 5%, repeat 2%, late 1% 20s
-      Settled after 3.462s.
-    At 8s: rank monitors 3
-      Settled after 2.862s.
-    Messages: 2,400 sent, 125 lost, 41 repeated, 20 late.
-    Passed, but the lifetime may be too short. The run ended at 20s.
-    """
-  with_tool(() => {
-    expect outline(sample_hall_without_events(), "lifetime 500ms; end 20s; at 8s rank monitors 3")
-      == CommandResult { stdout: expected }
   })
 }
 

@@ -2,7 +2,6 @@
 import random
 import ./helpers { run_text, timing_of }
 import ./model { Model, all_pairs, draw_model, weathers }
-import ./offers { courses }
 
 test "every wiring of four devices settles, before and after any one of them crashes" {
   set_time_limit(120s)
@@ -50,76 +49,6 @@ test "a random layout settles after a random burst of trouble" (seed: u64) {
       models[outcome.start].expect_right(outcome)
     }
   }
-}
-
-// Each has the default first.
-const settings: List<List<Text>> = [
-  ["loss 0%", "loss 2%"],
-  ["repeat 0%", "repeat 10%"],
-  ["delay 1ms 5ms", "delay 1ms 6ms", "delay 0ms 5ms"],
-  ["late 0% 0s", "late 0% 1s", "late 1% 1s"],
-]
-
-test "a phase is unstable just if a device is wrong after the time that the last real change gave" (
-  seed: u64,
-) {
-  set_time_limit(120s)
-  var rng = random.new(seed)
-  var model = draw_model(edit rng), conditions = settings.map(choices => choices[0])
-  lifetime = rng.between(100, 400)
-  var text = "{model.layout_text()}lifetime {lifetime}ms\n", at = 0, is_real = List<Bool>()
-  for _ in 0..12 {
-    before = (model, conditions)
-    var changes = List<Text>()
-    for _ in 0..rng.between(1, 2) {
-      if rng.chance(0.5) {
-        changes.push(model.disturb(edit rng))
-      } else {
-        kind = rng.below(settings.size)
-        conditions[kind] = settings[kind][rng.below(settings[kind].size)]
-        changes.push(conditions[kind])
-      }
-    }
-
-    for change in changes { text.add("at {at}ms {change}\n") }
-    has_restart = changes.any(change => change.starts_with("restart"))
-    is_real.push(at == 0 or has_restart or (model, conditions) != before)
-    at += rng.between(1, 1500)
-  }
-
-  needs = timing_of(text).needed_lifetimes
-  var deadline = 0
-  for phase, outcome in run_text(text, seed, is_traced: true).outcomes {
-    if is_real[phase] { deadline = outcome.start + 2 * max(lifetime, needs[phase]) }
-    ends_wrong = outcome.routes != courses(outcome.right_routes)
-    expect (outcome.verdict == :unstable)
-      == (outcome.switches.any(switch => switch.at > deadline)
-        or (ends_wrong and outcome.end > deadline))
-    if outcome.verdict is :settled(after) | :unconfirmed(after, _) {
-      expect outcome.start + after == (outcome.switches.last()?.at else outcome.start)
-    }
-  }
-}
-
-test "no changes that do nothing can save a run that's unstable" (seed: u64) {
-  set_time_limit(120s)
-  var rng = random.new(seed)
-  var model = draw_model(edit rng)
-  weather = weathers[rng.below(weathers.size)]
-  var text = "{model.layout_text()}{weather}\nlifetime {rng.between(100, 600)}ms\n"
-  start = rng.below(1000)
-  text.add("at {start}ms {model.disturb(edit rng)}\n")
-  plain = run_text(text, seed).outcomes
-  end = plain[plain.size - 1].end
-
-  for _ in 0..rng.between(1, 20) {
-    at = rng.between(start + 1, end)
-    for change in model.idle_changes(weather, edit rng) { text.add("at {at}ms {change}\n") }
-  }
-
-  padded = run_text("{text}end {end}ms", seed).outcomes
-  expect padded.any(outcome => outcome.verdict == :unstable)
-    or plain.all(outcome => outcome.verdict != :unstable)
 }
 
 test "a long chain settles, on links that are as slow as they can be" {

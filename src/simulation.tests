@@ -1,4 +1,4 @@
-import ./helpers { draw_conditions, layout_of, references, run_ring, run_text }
+import ./helpers { layout_of, references, run_ring, run_text }
 import ./samples { pair, ring_of_four }
 
 test "when the reference crashes, each device moves to the next best within a lifetime" (
@@ -42,37 +42,6 @@ test "a dead clock's stragglers do arrive, long after it has expired, and change
   expect simulation.arrivals_from(0).is_empty()
 }
 
-test "a phase that's cut short is a failure only at the end of the run" {
-  interrupted = run_ring("at 5s crash desk; at 5001ms restart desk")
-  expect interrupted.outcomes[1].verdict == :unfinished and interrupted.is_success()
-  stopped = run_ring("at 5s crash desk; end 5001ms")
-  expect stopped.outcomes[1].verdict == :unfinished and not stopped.is_success()
-}
-
-test "a device that keeps losing its reference is unstable, whenever the run stops" {
-  for end in 1000..1100 by 10 {
-    result =
-      run_text("device a id 1 rank 1; device b id 2 rank 2; link a b; lifetime 60ms; end {end}ms")
-    expect result.outcomes[0].verdict == :unstable and not result.is_success()
-  }
-}
-
-// Each announcement expires before the next one is made, so no device can keep its reference.
-test "devices that can't stay right are never called settled, wherever their phases end" (
-  seed: u64,
-) {
-  var rng = random.new(seed), at = 0
-  var lines = "lifetime {rng.between(80, 99)}ms; delay 0ms {rng.below(5)}ms"
-  for _ in 0..rng.below(20) {
-    at += rng.below(500)
-    lines.add("; at {at}ms heal")
-  }
-
-  result = run_text("{pair}; {lines}; end {at + rng.below(500)}ms", seed)
-  expect result.outcomes.all(outcome => outcome.verdict is not :settled(_))
-  expect not result.is_success()
-}
-
 test "messages are lost, repeated and held up about as often as was asked" {
   traffic = run_ring("loss 20%; repeat 50%; late 25% 10ms; end 125s").traffic
   expect traffic.sent == 10_000
@@ -85,11 +54,6 @@ test "a seed repeats its run, and another seed gives another" {
   lines = "loss 20%; at 9s crash desk"
   expect run_ring(lines, 1) == run_ring(lines, 1)
   expect run_ring(lines, 1) != run_ring(lines, 2)
-}
-
-test "a device that never hears a live announcement is unstable, though it never switches" {
-  outcome = run_ring("lifetime 1ms").outcomes[0]
-  expect references(outcome) == [0, 1, 2, 3] and outcome.verdict == :unstable
 }
 
 // Looks at the devices themselves in every millisecond, with no help from reviews.
@@ -151,33 +115,6 @@ test "once the time to settle has run out, a phase may settle, but only with no 
   expect judge([right], [right], 0, 50, 0, 50) == :settled(0)
   expect judge([right], [right], 0, 50, -1, 50) == :unstable
   expect judge([none], [right], none, 0, -1, 50) == :unstable
-}
-
-// The ring is advised a lifetime of 330ms, though 329ms does just as well.
-test "only a lifetime that may be too short has to be confirmed, and one that works is" (
-  seed: u64,
-) {
-  :settled(after) = run_ring("lifetime 329ms", seed).outcomes[0].verdict else panic("it works")
-  expect run_ring("lifetime 329ms; end {after + 330}ms", seed).is_success()
-  expect not run_ring("lifetime 329ms; end {after + 329}ms", seed).is_success()
-  expect run_ring("lifetime 330ms; end {after + 1}ms", seed).is_success()
-}
-
-test "devices get two of the advised lifetimes to settle, and no more" {
-  expect run_ring("lifetime 1ms; end 660ms").outcomes[0].verdict == :unfinished
-  expect run_ring("lifetime 1ms; end 661ms").outcomes[0].verdict == :unstable
-  expect run_ring("lifetime 1ms; at 600ms heal; end 660ms").outcomes[1].verdict == :unfinished
-  expect run_ring("lifetime 1ms; at 600ms heal; end 661ms").outcomes[1].verdict == :unstable
-}
-
-test "with a lifetime that's set, what comes after a phase has no bearing on its outcome" (
-  seed: u64,
-) {
-  var rng = random.new(seed)
-  end = rng.between(1, 20_000)
-  first = "lifetime {rng.between(1, 1000)}ms; {draw_conditions(edit rng, 0)}; end {end}ms"
-  expect run_ring("{first}; {draw_conditions(edit rng, end)}", seed).outcomes[0].verdict
-    == run_ring(first, seed).outcomes[0].verdict
 }
 
 test "changes at one time apply in the order that they're written" {

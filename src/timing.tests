@@ -1,5 +1,5 @@
 // The default lifetime and the default end. The warning about a shorter lifetime is in
-// lifetime_warning.tests.
+// lifetime_warning.tests, and the time to settle is in deadlines.tests.
 import random
 import server/scenarios { CommandResult }
 import ./helpers { draw_conditions, run_ring, timing_of }
@@ -21,64 +21,6 @@ test "the lifetime allows for distance, loss and delay" {
   expect lifetime_with("late 100% 1s") == 2 * (100 + 2 * 1005)
   expect lifetime_with("at 1s loss 100%") == 2 * (100 + 2 * 5)
   expect lifetime_with("lifetime 7ms") == 7
-}
-
-test "a run gets time to settle after its last event, even if its lifetime is too short" {
-  short = timing_with("lifetime 7ms; at 1s heal")
-  expect short == Timing {
-    lifetime: 7,
-    advised_lifetime: 220,
-    needed_lifetimes: [220, 220],
-    deadlines: [440, 440],
-    end: 1660,
-  }
-
-  expect timing_with("lifetime 7ms; at 1s restart a").deadlines == [440, 1000 + 440]
-  long = timing_with("lifetime 1s")
-  expect long == Timing {
-    lifetime: 1000,
-    advised_lifetime: 220,
-    needed_lifetimes: [220],
-    deadlines: [2000],
-    end: 3000,
-  }
-
-  expect timing_with("end 5ms").end == 5
-}
-
-test "each phase gets the time that it needs, though the advice rides out a brief one" {
-  timing = timing_with("lifetime 300ms; at 1s loss 50%; at 2s loss 0%")
-  expect timing.deadlines == [600, 1000 + 8040, 2000 + 600]
-  expect timing.advised_lifetime == 1220 and timing.end == 2900
-}
-
-// The deadline of a phase at 9s, which is 2s if it's that of power on, and 11s if it's a new one.
-fn deadline_after(at_first: Str, changes: Str) -> Millis {
-  timing_with("lifetime 1s; {at_first}; at 9s {changes.replace(", ", "; at 9s ")}").deadlines[1]
-}
-
-test deadline_after {
-  "", "heal"                          => 2000
-  "", "mend a b"                      => 2000
-  "", "cut a b, mend a b"             => 2000
-  "", "rank a 7, rank a 1"            => 2000
-  "", "loss -0%, repeat 0%"           => 2000
-  "", "delay 1ms 5ms, late 0% 0s"     => 2000
-  "", "split a b c"                   => 2000
-  "split a", "heal, cut a c, cut a b" => 2000
-  "crash a", "crash a"                => 2000
-  "", "restart a"                     => 11_000
-  "", "crash a, restart a"            => 11_000
-  "crash a", "restart a, crash a"     => 11_000
-  "", "crash c"                       => 11_000
-  "", "cut b c"                       => 11_000
-  "cut b c", "heal, cut a b"          => 11_000
-  "crash a", "cut a b"                => 11_000
-  "crash a", "rank a 7"               => 11_000
-  "", "loss 0.00001%"                 => 11_000
-  "", "repeat 1%"                     => 11_000
-  "", "delay 2ms 5ms"                 => 11_000
-  "", "late 0% 1s"                    => 11_000
 }
 
 test "the default lifetime rides out a brief phase, whatever makes its need long" {
@@ -103,14 +45,6 @@ test "brief phases add up when they come in a row, and not when they're apart" {
 
 test "the last phase counts for all that it needs, however soon the run ends" {
   expect lifetime_with("at 1s loss 50%; {each("", "end 1s", "end 1001ms", "end 1h")}") == 4020
-}
-
-test "a phase that's ridden out is judged by all that it needs, as if the lifetime had been set" {
-  burst = "at 1s loss 50%; at 2s loss 0%"
-  timing = timing_with(burst)
-  expect timing.deadlines[1] == 1000 + 2 * 4020 and timing.time_to_confirm(1) == 4020
-  expect timing.end == 2000 + 3 * 1220
-  expect timing == timing_with("{burst}; lifetime 1220ms")
 }
 
 test "a lifetime or a run that's too long to represent is refused" {

@@ -1,0 +1,82 @@
+// Whether a phase counts as settled, and whether a run passes.
+import random
+import server/scenarios { run_command }
+import ./helpers { references, run_ring, run_text }
+import ./main { with_tool }
+import ./samples { pair, trio }
+
+test "a phase that's cut short is a failure only at the end of the run" {
+  interrupted = run_ring("at 5s crash desk; at 5001ms restart desk")
+  expect interrupted.outcomes[1].verdict == :unfinished and interrupted.is_success()
+  stopped = run_ring("at 5s crash desk; end 5001ms")
+  expect stopped.outcomes[1].verdict == :unfinished and not stopped.is_success()
+}
+
+test "a device that keeps losing its reference is unstable, whenever the run stops" {
+  for end in 1000..1100 by 10 {
+    result =
+      run_text("device a id 1 rank 1; device b id 2 rank 2; link a b; lifetime 60ms; end {end}ms")
+    expect result.outcomes[0].verdict == :unstable and not result.is_success()
+  }
+}
+
+test "a device that never hears a live announcement is unstable, though it never switches" {
+  outcome = run_ring("lifetime 1ms").outcomes[0]
+  expect references(outcome) == [0, 1, 2, 3] and outcome.verdict == :unstable
+}
+
+// Each announcement expires before the next one is made, so no device can keep its reference.
+test "devices that can't stay right are never called settled, wherever their phases end" (
+  seed: u64,
+) {
+  var rng = random.new(seed), at = 0
+  var lines = "lifetime {rng.between(80, 99)}ms; delay 0ms {rng.below(5)}ms"
+  for _ in 0..rng.below(20) {
+    at += rng.below(500)
+    lines.add("; at {at}ms heal")
+  }
+
+  result = run_text("{pair}; {lines}; end {at + rng.below(500)}ms", seed)
+  expect result.outcomes.all(outcome => outcome.verdict is not :settled(_))
+  expect not result.is_success()
+}
+
+// The ring is advised a lifetime of 330ms, though 329ms does just as well.
+test "only a lifetime that may be too short has to be confirmed, and one that works is" (
+  seed: u64,
+) {
+  :settled(after) = run_ring("lifetime 329ms", seed).outcomes[0].verdict else panic("it works")
+  expect run_ring("lifetime 329ms; end {after + 330}ms", seed).is_success()
+  expect not run_ring("lifetime 329ms; end {after + 329}ms", seed).is_success()
+  expect run_ring("lifetime 330ms; end {after + 1}ms", seed).is_success()
+}
+
+// What the command prints.
+
+test "a run that was unstable fails, even if it ends settled" with scenarios {
+  with_tool(() => {
+    result = run_command("-", input: "{trio}\nlifetime 60ms\nat 1s split amp")
+    expect result.stdout.count("NOT STABLE") == 1 and result.stdout.count("Settled after") == 1
+    expect result.exit_code == 1 and result.stdout.ends_with("FAILED. The run ended at 1.3s.\n")
+  })
+}
+
+test "a run doesn't pass by ending just as its flapping devices happen to be right" with scenarios {
+  with_tool(() => {
+    result = run_command("-", input: "{trio}\nlifetime 90ms\nend 555ms")
+    expect not result.stdout.contains("(expected:")
+    expect not result.stdout.contains("Settled")
+    expect result.stdout.lines()
+      .has("  Right after 552ms, but not yet for the 300ms that it takes to count as settled.")
+    expect result.exit_code == 1 and result.stdout.ends_with("FAILED. The run ended at 555ms.\n")
+  })
+}
+
+test "a run that ends before it has settled fails" with scenarios {
+  with_tool(() => {
+    result = run_command("-", input: "{trio}\nend 10ms")
+    expect result.stdout.contains("Still settling at 10ms.")
+      and not result.stdout.contains("Settled")
+    expect result.exit_code == 1 and result.stdout.ends_with("FAILED. The run ended at 10ms.\n")
+  })
+}
