@@ -1,3 +1,6 @@
+import server/scenarios { CommandResult, run_command }
+import ./main { refused, with_tool }
+
 test "reads every kind of line, in any order" {
   layout = parse("""
     at 2s restart desk  # Comments are ignored.
@@ -69,6 +72,29 @@ test "a line ends at LF, CR LF or a lone CR, in any mix" (lines: List<(Content, 
 
   expect parse(mixed) == parse(plain)
   expect parse("{mixed}oops") fails Invalid { line: lines.size + 2, message: "unknown word 'oops'" }
+}
+
+test "a lone carriage return ends a comment, and counts as a line" with scenarios {
+  expected = """
+    2 devices and 1 link, with seed 1.
+    Devices announce every 100ms, and an announcement lasts 220ms.
+
+    At 0s: power on
+      Settled after 157ms.
+      device  reference  via  links
+      b       b          -        0
+      a       b          b        1
+
+    Messages: 13 sent, 0 lost, 0 repeated, 0 late.
+    Passed. The run ended at 660ms.
+
+    """
+  with_tool(() => {
+    expect run_command("-", input: "device a id 1 rank 1 # x\rdevice b id 2 rank 0\rlink a b\r")
+      == CommandResult { stdout: expected }
+    expect run_command("-", input: "device a id 1 rank 1\r\n# a note\r\rlink a b\n")
+      == refused("line 4: there's no device named 'b'")
+  })
 }
 
 // What's wrong with `line`, as the sixth line of a layout that's otherwise sound.

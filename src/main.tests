@@ -1,7 +1,7 @@
 // Tests of the command as a whole, and the helpers with which any test runs it.
 import server/scenarios { CommandResult, run_command, start_command, write_file }
 import ./helpers { with_line_breaks }
-import ./samples { chain, hall_layout, trio }
+import ./samples { hall_layout, trio }
 
 // Runs `scene` on a simulated machine that has the real main, and the sample hall in the file
 // `hall`.
@@ -81,51 +81,6 @@ test "the sample hall settles in every phase, and its report depends only on the
   })
 }
 
-test "a pass says how many phases were still settling, and exits with 0" with scenarios {
-  expected = """
-    6 devices and 6 links, with seed 1.
-    Devices announce every 100ms, and an announcement lasts 1m0s.
-    At 0s: power on, loss 5%, repeat 2%, late 1% 20s
-      Settled after 359ms.
-    At 10s: cut desk left-amp
-      Still settling at 20s.
-    At 20s: crash master
-      Still settling at 30s.
-    At 30s: split stagebox monitors left-amp
-      Still settling at 40s.
-    At 40s: heal, restart master
-      Settled after 0s.
-    Messages: 26,200 sent, 2,283 lost, 505 repeated, 244 late.
-    Passed, but 3 of 5 phases were still settling. The run ended at 3m40s.
-    """
-  with_tool(() => {
-    expect outline(hall_layout, "lifetime 1m") == CommandResult { stdout: expected }
-  })
-}
-
-test "a phase that's right but unconfirmed isn't counted as still settling" with scenarios {
-  lines = "at 2s loss 99%; at 3s loss 0%; at 5s crash desk; at 5050ms restart desk"
-  expected = """
-    3 devices and 2 links, with seed 1.
-    Devices announce every 100ms, and an announcement lasts 1.33s.
-    At 0s: power on
-      Settled after 155ms.
-    At 2s: loss 99%
-      Right after 0s, but not yet for the 6m52.53s that it takes to count as settled.
-    At 3s: loss 0%
-      Settled after 0s.
-    At 5s: crash desk
-      Still settling at 5.05s.
-    At 5.05s: restart desk
-      Settled after 0s.
-    Messages: 360 sent, 40 lost, 0 repeated, 0 late.
-    Passed, but 1 of 5 phases was still settling. The run ended at 9.04s.
-    """
-  with_tool(() => {
-    expect outline(chain, lines) == CommandResult { stdout: expected }
-  })
-}
-
 test "bad input exits with 2 and says why" with scenarios {
   with_tool(() => {
     write_file("binary", [u8(0xff)])
@@ -145,28 +100,5 @@ test "a report that can't be written exits with 3" with scenarios {
     process = start_command("hall")
     process.close_output()
     expect process.wait_for_exit(1m) == 3
-  })
-}
-
-test "a lone carriage return ends a comment, and counts as a line" with scenarios {
-  expected = """
-    2 devices and 1 link, with seed 1.
-    Devices announce every 100ms, and an announcement lasts 220ms.
-
-    At 0s: power on
-      Settled after 157ms.
-      device  reference  via  links
-      b       b          -        0
-      a       b          b        1
-
-    Messages: 13 sent, 0 lost, 0 repeated, 0 late.
-    Passed. The run ended at 660ms.
-
-    """
-  with_tool(() => {
-    expect run_command("-", input: "device a id 1 rank 1 # x\rdevice b id 2 rank 0\rlink a b\r")
-      == CommandResult { stdout: expected }
-    expect run_command("-", input: "device a id 1 rank 1\r\n# a note\r\rlink a b\n")
-      == refused("line 4: there's no device named 'b'")
   })
 }

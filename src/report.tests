@@ -1,6 +1,10 @@
+// What a run's report says of each phase, and in its last line.
+import server/scenarios { CommandResult }
 import ./layout_file
+import ./main { outline, with_tool }
 import ./offers { Clock, Route, courses }
-import ./simulation { Switch, Traffic, Verdict }
+import ./samples { chain, hall_layout }
+import ./simulation { Switch, Traffic }
 
 // Two segments. Neither the order of the ids nor of the names is the order of the table.
 const layout_text = """
@@ -92,4 +96,49 @@ test "only a pass counts the phases that were still settling" {
   expect last_line([:unfinished, :unstable, :settled(0)]) == "FAILED. The run ended at 1s."
   expect last_line([:unfinished, :unconfirmed(0, 9)]) == "FAILED. The run ended at 1s."
   expect last_line([:settled(0), :unfinished]) == "FAILED. The run ended at 1s."
+}
+
+test "a pass says how many phases were still settling, and exits with 0" with scenarios {
+  expected = """
+    6 devices and 6 links, with seed 1.
+    Devices announce every 100ms, and an announcement lasts 1m0s.
+    At 0s: power on, loss 5%, repeat 2%, late 1% 20s
+      Settled after 359ms.
+    At 10s: cut desk left-amp
+      Still settling at 20s.
+    At 20s: crash master
+      Still settling at 30s.
+    At 30s: split stagebox monitors left-amp
+      Still settling at 40s.
+    At 40s: heal, restart master
+      Settled after 0s.
+    Messages: 26,200 sent, 2,283 lost, 505 repeated, 244 late.
+    Passed, but 3 of 5 phases were still settling. The run ended at 3m40s.
+    """
+  with_tool(() => {
+    expect outline(hall_layout, "lifetime 1m") == CommandResult { stdout: expected }
+  })
+}
+
+test "a phase that's right but unconfirmed isn't counted as still settling" with scenarios {
+  lines = "at 2s loss 99%; at 3s loss 0%; at 5s crash desk; at 5050ms restart desk"
+  expected = """
+    3 devices and 2 links, with seed 1.
+    Devices announce every 100ms, and an announcement lasts 1.33s.
+    At 0s: power on
+      Settled after 155ms.
+    At 2s: loss 99%
+      Right after 0s, but not yet for the 6m52.53s that it takes to count as settled.
+    At 3s: loss 0%
+      Settled after 0s.
+    At 5s: crash desk
+      Still settling at 5.05s.
+    At 5.05s: restart desk
+      Settled after 0s.
+    Messages: 360 sent, 40 lost, 0 repeated, 0 late.
+    Passed, but 1 of 5 phases was still settling. The run ended at 9.04s.
+    """
+  with_tool(() => {
+    expect outline(chain, lines) == CommandResult { stdout: expected }
+  })
 }

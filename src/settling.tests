@@ -1,7 +1,27 @@
-// Compares where simulated devices end up with a slow model that's written from the spec's words.
+// Where devices end up, in small halls and in comparison with the slow model.
 import random
-import ./helpers { run_text, timing_of }
+import ./helpers { references, run_ring, run_text, timing_of }
 import ./model { Model, all_pairs, draw_model, weathers }
+import ./offers { Course }
+
+test "when the reference crashes, each device moves to the next best within a lifetime" (
+  seed: u64,
+) {
+  outcome = run_ring("lifetime 1s; at 5s crash desk", seed).outcomes[1]
+  expect references(outcome) == [none, 3, 3, 3]
+  expect outcome.verdict is :settled(after) and 800 < after <= 1000
+}
+
+test "a cut with a way around it changes paths, and never the reference" (seed: u64) {
+  outcome = run_ring("at 5s cut desk left", seed).outcomes[1]
+  expect outcome.routes[1] == Course { reference: 0, links: 3, via: 3 }
+  expect outcome.switches.all(switch => switch.route?.reference == 0)
+}
+
+test "each side of a split picks its own reference, until it heals" {
+  outcomes = run_ring("at 5s split left far; at 10s heal").outcomes
+  expect outcomes.map(outcome => references(outcome)) == [[0, 0, 0, 0], [0, 3, 0, 3], [0, 0, 0, 0]]
+}
 
 test "every wiring of four devices settles, before and after any one of them crashes" {
   set_time_limit(120s)

@@ -1,59 +1,27 @@
+// The order and the trace of a run, and what the network does to its messages.
 import ./helpers { layout_of, references, run_ring, run_text }
 import ./samples { pair, ring_of_four }
-
-test "when the reference crashes, each device moves to the next best within a lifetime" (
-  seed: u64,
-) {
-  outcome = run_ring("lifetime 1s; at 5s crash desk", seed).outcomes[1]
-  expect references(outcome) == [none, 3, 3, 3]
-  expect outcome.verdict is :settled(after) and 800 < after <= 1000
-}
-
-test "a cut with a way around it changes paths, and never the reference" (seed: u64) {
-  outcome = run_ring("at 5s cut desk left", seed).outcomes[1]
-  expect outcome.routes[1] == Course { reference: 0, links: 3, via: 3 }
-  expect outcome.switches.all(switch => switch.route?.reference == 0)
-}
-
-test "each side of a split picks its own reference, until it heals" {
-  outcomes = run_ring("at 5s split left far; at 10s heal").outcomes
-  expect outcomes.map(outcome => references(outcome)) == [[0, 0, 0, 0], [0, 3, 0, 3], [0, 0, 0, 0]]
-}
-
-test "a dead clock's stragglers never bring it back" {
-  result = run_ring("lifetime 3s; repeat 50%; late 30% 20s; at 10s crash desk; end 40s")
-  expect result.traffic.late > 100 and result.is_success()
-  expect result.outcomes[1].switches.all(
-    switch => switch.at < 13_000 or switch.route?.reference == 3
-  )
-}
-
-test "a dead clock's stragglers do arrive, long after it has expired, and change nothing" {
-  layout = layout_of("{ring_of_four}; lifetime 3s; repeat 50%; late 30% 20s; at 10s crash desk")
-  var simulation = Simulation(layout, Timing.of(layout), 1, is_traced: true)
-  simulation.start_announcing()
-  phases = layout.phases()
-  _ = simulation.run_phase(phases[0].events, 10_000, 6000, 0)
-  expect references(simulation.run_phase(phases[1].events, 13_000, 16_000, 0)) == [none, 3, 3, 3]
-
-  stragglers = simulation.arrivals_from(0)
-  expect stragglers.size > 20 and stragglers.any(at => at > 25_000)
-  expect simulation.run_phase([], 40_000, 16_000, 0).switches.is_empty()
-  expect simulation.arrivals_from(0).is_empty()
-}
-
-test "messages are lost, repeated and held up about as often as was asked" {
-  traffic = run_ring("loss 20%; repeat 50%; late 25% 10ms; end 125s").traffic
-  expect traffic.sent == 10_000
-  expect 1800 < traffic.lost < 2200
-    and 3750 < traffic.repeated < 4250
-    and 2750 < traffic.late < 3250
-}
 
 test "a seed repeats its run, and another seed gives another" {
   lines = "loss 20%; at 9s crash desk"
   expect run_ring(lines, 1) == run_ring(lines, 1)
   expect run_ring(lines, 1) != run_ring(lines, 2)
+}
+
+test "a run doesn't depend on the order of the devices and links, or on being traced" (seed: u64) {
+  trouble = "loss 20%; at 9s crash desk; end 12s"
+  var traced = run_ring(trouble, seed)
+  expect run_text("{ring_of_four.lines().reversed().join("; ")}; {trouble}", seed, is_traced: true)
+    == traced
+
+  layout = layout_of("{ring_of_four}; {trouble}")
+  for edit outcome in traced.outcomes { outcome.switches = [] }
+  expect run(layout, Timing.of(layout), seed) == traced
+}
+
+test "changes at one time apply in the order that they're written" {
+  expect references(run_ring("at 5s crash desk; at 5s restart desk").outcomes[1]) == [0, 0, 0, 0]
+  expect references(run_ring("at 5s restart desk; at 5s crash desk").outcomes[1]) == [none, 3, 3, 3]
 }
 
 // Looks at the devices themselves in every millisecond, with no help from reviews.
@@ -117,21 +85,7 @@ test "once the time to settle has run out, a phase may settle, but only with no 
   expect judge([none], [right], none, 0, -1, 50) == :unstable
 }
 
-test "changes at one time apply in the order that they're written" {
-  expect references(run_ring("at 5s crash desk; at 5s restart desk").outcomes[1]) == [0, 0, 0, 0]
-  expect references(run_ring("at 5s restart desk; at 5s crash desk").outcomes[1]) == [none, 3, 3, 3]
-}
-
-test "a run doesn't depend on the order of the devices and links, or on being traced" (seed: u64) {
-  trouble = "loss 20%; at 9s crash desk; end 12s"
-  var traced = run_ring(trouble, seed)
-  expect run_text("{ring_of_four.lines().reversed().join("; ")}; {trouble}", seed, is_traced: true)
-    == traced
-
-  layout = layout_of("{ring_of_four}; {trouble}")
-  for edit outcome in traced.outcomes { outcome.switches = [] }
-  expect run(layout, Timing.of(layout), seed) == traced
-}
+// What becomes of messages.
 
 fn Simulation.apply_lines(edit self, lines: Str) { @apply(layout_of("{pair}; {lines}").events) }
 
@@ -222,6 +176,36 @@ test "a repeated message travels twice, and the earlier copy is the one that's h
   expect arrivals.size == 2 and arrivals[0] != arrivals[1]
   simulation.run_until(arrivals.sum() + 1)
   expect simulation.heard_at() == arrivals.min()
+}
+
+test "messages are lost, repeated and held up about as often as was asked" {
+  traffic = run_ring("loss 20%; repeat 50%; late 25% 10ms; end 125s").traffic
+  expect traffic.sent == 10_000
+  expect 1800 < traffic.lost < 2200
+    and 3750 < traffic.repeated < 4250
+    and 2750 < traffic.late < 3250
+}
+
+test "a dead clock's stragglers never bring it back" {
+  result = run_ring("lifetime 3s; repeat 50%; late 30% 20s; at 10s crash desk; end 40s")
+  expect result.traffic.late > 100 and result.is_success()
+  expect result.outcomes[1].switches.all(
+    switch => switch.at < 13_000 or switch.route?.reference == 3
+  )
+}
+
+test "a dead clock's stragglers do arrive, long after it has expired, and change nothing" {
+  layout = layout_of("{ring_of_four}; lifetime 3s; repeat 50%; late 30% 20s; at 10s crash desk")
+  var simulation = Simulation(layout, Timing.of(layout), 1, is_traced: true)
+  simulation.start_announcing()
+  phases = layout.phases()
+  _ = simulation.run_phase(phases[0].events, 10_000, 6000, 0)
+  expect references(simulation.run_phase(phases[1].events, 13_000, 16_000, 0)) == [none, 3, 3, 3]
+
+  stragglers = simulation.arrivals_from(0)
+  expect stragglers.size > 20 and stragglers.any(at => at > 25_000)
+  expect simulation.run_phase([], 40_000, 16_000, 0).switches.is_empty()
+  expect simulation.arrivals_from(0).is_empty()
 }
 
 test "a dead clock takes control through a message that outlived it, until that expires" {
