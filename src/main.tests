@@ -95,6 +95,15 @@ test "bad input exits with 2 and says why" with scenarios {
   })
 }
 
+test "an id that's used twice is refused, and so is a change after the end" with scenarios {
+  with_tool(() => {
+    expect run_command("-", input: "device a id 1 rank 1\ndevice b id 01 rank 2\nlink a b\n")
+      == refused("line 2: another device has the id 1")
+    expect run_command("-", input: "device a id 1 rank 1\nend 1s\nat 1001ms crash a\n")
+      == refused("'crash a' comes after the end of the run")
+  })
+}
+
 test "a report that can't be written exits with 3" with scenarios {
   with_tool(() => {
     process = start_command("hall")

@@ -126,6 +126,110 @@ test "a clock that becomes the best takes over" with scenarios {
   })
 }
 
+test "a clock that gets worse waits out its old rank, and takes over when it recovers"
+    with scenarios {
+  input = gps_chain(1, "at 2s rank gps 7\nat 4s rank gps 1")
+  expected = """
+    4 devices and 3 links, with seed 1.
+    Devices announce every 100ms, and an announcement lasts 416ms.
+
+    At 0s: power on, delay 2ms 2ms
+      0s: gps uses its own clock
+      0s: desk uses its own clock
+      0s: backup uses its own clock
+      0s: amp uses its own clock
+      59ms: desk follows backup via backup, 1 link away
+      59ms: amp follows backup via backup, 1 link away
+      72ms: desk follows gps via gps, 1 link away
+      154ms: backup follows gps via desk, 2 links away
+      159ms: amp follows gps via backup, 3 links away
+      Settled after 159ms.
+      device  reference  via     links
+      gps     gps        -           0
+      desk    gps        gps         1
+      backup  gps        desk        2
+      amp     gps        backup      3
+
+    At 2s: rank gps 7
+      2.38s: amp follows backup via backup, 1 link away
+      2.382s: backup uses its own clock
+      2.384s: desk follows backup via backup, 1 link away
+      2.416s: gps follows backup via desk, 2 links away
+      Settled after 416ms.
+      device  reference  via     links
+      backup  backup     -           0
+      desk    backup     backup      1
+      amp     backup     backup      1
+      gps     backup     desk        2
+
+    At 4s: rank gps 1
+      4s: gps uses its own clock
+      4.072s: desk follows gps via gps, 1 link away
+      4.154s: backup follows gps via desk, 2 links away
+      4.159s: amp follows gps via backup, 3 links away
+      Settled after 159ms.
+      device  reference  via     links
+      gps     gps        -           0
+      desk    gps        gps         1
+      backup  gps        desk        2
+      amp     gps        backup      3
+
+    Messages: 313 sent, 0 lost, 0 repeated, 0 late.
+    Passed. The run ended at 5.248s.
+
+    """
+  with_tool(() => {
+    expect run_command("- --trace", input: input) == CommandResult { stdout: expected }
+  })
+}
+
+test "when two clocks get better together, a device can briefly follow the lesser" with scenarios {
+  input = """
+    device a id 1 rank 7
+    device b id 2 rank 8
+    device c id 3 rank 9
+    link a c
+    link b c
+    delay 2ms 2ms
+    at 2s rank a 1
+    at 2s rank b 2
+    """
+  expected = """
+    3 devices and 2 links, with seed 1.
+    Devices announce every 100ms, and an announcement lasts 312ms.
+
+    At 0s: power on, delay 2ms 2ms
+      0s: a uses its own clock
+      0s: b uses its own clock
+      0s: c uses its own clock
+      72ms: c follows a via a, 1 link away
+      159ms: b follows a via c, 2 links away
+      Settled after 159ms.
+      device  reference  via  links
+      a       a          -        0
+      c       a          a        1
+      b       a          c        2
+
+    At 2s: rank a 1, rank b 2
+      2s: b uses its own clock
+      2.054s: c follows b via b, 1 link away
+      2.072s: c follows a via a, 1 link away
+      2.159s: b follows a via c, 2 links away
+      Settled after 159ms.
+      device  reference  via  links
+      a       a          -        0
+      c       a          a        1
+      b       a          c        2
+
+    Messages: 116 sent, 0 lost, 0 repeated, 0 late.
+    Passed. The run ended at 2.936s.
+
+    """
+  with_tool(() => {
+    expect run_command("- --trace", input: input) == CommandResult { stdout: expected }
+  })
+}
+
 test "a new rank alone isn't a switch" with scenarios {
   input = gps_chain(1, "at 2s rank gps -4\nat 4s rank desk 200\nat 6s rank gps -4")
   expected = """

@@ -1,10 +1,10 @@
 // The default lifetime and the default end. The warning about a shorter lifetime is in
 // lifetime_warning.tests, and the time to settle is in deadlines.tests.
 import random
-import server/scenarios { CommandResult }
+import server/scenarios { CommandResult, run_command }
 import ./helpers { draw_conditions, run_ring, timing_of }
 import ./main { outline, with_tool }
-import ./samples { chain, hall_layout, ring_of_four, triangle }
+import ./samples { chain, gps_chain, hall_layout, ring_of_four, triangle }
 
 // The timing of the triangle, with `lines` added.
 pub fn timing_with(lines: Str) -> Timing { timing_of("{triangle}; {lines}") }
@@ -159,5 +159,62 @@ test "an early end doesn't make the last phase a brief one" with scenarios {
   with_tool(() => {
     expect outline(chain, "at 2s loss 50%; at 2s crash desk; end 3s")
       == CommandResult { exit_code: 1, stdout: expected }
+  })
+}
+
+test "the default lifetime doesn't ride out a loss of every message" with scenarios {
+  input = gps_chain(1, "at 2s loss 100%\nat 3s loss 0%")
+  expected = """
+    4 devices and 3 links, with seed 1.
+    Devices announce every 100ms, and an announcement lasts 416ms.
+
+    At 0s: power on, delay 2ms 2ms
+      0s: gps uses its own clock
+      0s: desk uses its own clock
+      0s: backup uses its own clock
+      0s: amp uses its own clock
+      59ms: desk follows backup via backup, 1 link away
+      59ms: amp follows backup via backup, 1 link away
+      72ms: desk follows gps via gps, 1 link away
+      154ms: backup follows gps via desk, 2 links away
+      159ms: amp follows gps via backup, 3 links away
+      Settled after 159ms.
+      device  reference  via     links
+      gps     gps        -           0
+      desk    gps        gps         1
+      backup  gps        desk        2
+      amp     gps        backup      3
+
+    At 2s: loss 100%
+      2.28s: amp follows backup via backup, 1 link away
+      2.282s: backup uses its own clock
+      2.371s: amp uses its own clock
+      2.384s: desk uses its own clock
+      Settled after 384ms.
+      device  reference  via  links
+      gps     gps        -        0
+      backup  backup     -        0
+      desk    desk       -        0
+      amp     amp        -        0
+
+    At 3s: loss 0%
+      3.059s: desk follows backup via backup, 1 link away
+      3.059s: amp follows backup via backup, 1 link away
+      3.072s: desk follows gps via gps, 1 link away
+      3.154s: backup follows gps via desk, 2 links away
+      3.159s: amp follows gps via backup, 3 links away
+      Settled after 159ms.
+      device  reference  via     links
+      gps     gps        -           0
+      desk    gps        gps         1
+      backup  gps        desk        2
+      amp     gps        backup      3
+
+    Messages: 253 sent, 60 lost, 0 repeated, 0 late.
+    Passed. The run ended at 4.248s.
+
+    """
+  with_tool(() => {
+    expect run_command("- --trace", input: input) == CommandResult { stdout: expected }
   })
 }
