@@ -4,9 +4,10 @@ import unicode
 import ./faults { Fault }
 import ./layout { Layout, Member }
 import ./offers { Course, Id, Millis }
-import ./simulation { Outcome, Run, Verdict }
+import ./simulation { Outcome, Run }
 import ./survey { Survey, Trial }
 import ./timing { Timing }
+import ./verdict { Verdict }
 
 const max_devices_named = 5
 const lifetime_caveat = "the lifetime may be too short"

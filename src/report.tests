@@ -5,6 +5,7 @@ import ./main { outline, with_tool }
 import ./offers { Clock, Route, courses }
 import ./samples { chain, hall_layout }
 import ./simulation { Switch, Traffic }
+import ./verdict { Verdict }
 
 // Two segments. Neither the order of the ids nor of the names is the order of the table.
 const layout_text = """

@@ -3,8 +3,9 @@ import ./faults { Damage, Fault, single_faults }
 import ./hall { Hall }
 import ./layout { Event, Layout, Period, Time }
 import ./offers { Clock, Id }
-import ./simulation { Outcome, Run, Verdict }
+import ./simulation { Outcome, Run }
 import ./timing { Timing, TooLong, lifetime_for }
+import ./verdict { Verdict }
 
 // What all of a survey's trials share.
 pub data Schedule {

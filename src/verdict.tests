@@ -5,6 +5,32 @@ import ./helpers { references, run_ring, run_text }
 import ./main { with_tool }
 import ./samples { pair, trio }
 
+fn judged(is_right: Bool, last_switch: Millis, length: Millis, to_confirm: Millis) -> Verdict {
+  right: Course? = Course { reference: 0, links: 0, via: 0 }
+  judge([if is_right { right } else { none }], [right], last_switch, length, 100, to_confirm)
+}
+
+test judged {
+  true, 0, 0, 0      => :settled(0)
+  true, 100, 500, 0  => :settled(100)
+  true, 101, 500, 0  => :unstable
+  false, 50, 100, 0  => :unfinished
+  false, 50, 101, 0  => :unstable
+  true, 100, 150, 50 => :settled(100)
+  true, 100, 149, 50 => :unconfirmed(100, 50)
+  true, 101, 102, 50 => :unstable
+  false, 50, 60, 50  => :unfinished
+}
+
+test "once the time to settle has run out, a phase may settle, but only with no switch at all" {
+  right: Course? = Course { reference: 0, links: 0, via: 0 }
+  expect judge([right], [right], none, 50, -1, 50) == :settled(0)
+  expect judge([right], [right], none, 49, -1, 50) == :unconfirmed(0, 50)
+  expect judge([right], [right], 0, 50, 0, 50) == :settled(0)
+  expect judge([right], [right], 0, 50, -1, 50) == :unstable
+  expect judge([none], [right], none, 0, -1, 50) == :unstable
+}
+
 test "a phase that's cut short is a failure only at the end of the run" {
   interrupted = run_ring("at 5s crash desk; at 5001ms restart desk")
   expect interrupted.outcomes[1].verdict == :unfinished and interrupted.is_success()
