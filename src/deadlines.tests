@@ -6,41 +6,42 @@ import ./main { outline, with_tool }
 import ./model { draw_model, weathers }
 import ./offers { Millis, courses }
 import ./samples { sample_hall_without_events, trio }
-import ./timing { Timing, timing_with }
+import ./timing { PhaseTimes, Timing, timing_with }
+
+fn needs(timing: Timing) -> List<Millis> {
+  timing.phases.map(phase => phase.demand.needed_lifetime)
+}
+
+fn deadlines(timing: Timing) -> List<Millis> { timing.phases.map(phase => phase.times.deadline) }
 
 test "a run gets time to settle after its last event, even if its lifetime is too short" {
   short = timing_with("lifetime 7ms; at 1s heal")
-  expect short == Timing {
-    lifetime: 7,
-    advised_lifetime: 220,
-    needed_lifetimes: [220, 220],
-    deadlines: [440, 440],
-    end: 1660,
-  }
+  expect short.lifetime == 7 and short.advised_lifetime == 220 and short.end == 1660
+  expect needs(short) == [220, 220]
+  expect short.phases.map(phase => phase.times) == [
+    PhaseTimes { start: 0, end: 1000, deadline: 440, time_to_confirm: 220 },
+    PhaseTimes { start: 1000, end: 1660, deadline: 440, time_to_confirm: 220 },
+  ]
+  expect deadlines(timing_with("lifetime 7ms; at 1s restart a")) == [440, 1000 + 440]
 
-  expect timing_with("lifetime 7ms; at 1s restart a").deadlines == [440, 1000 + 440]
   long = timing_with("lifetime 1s")
-  expect long == Timing {
-    lifetime: 1000,
-    advised_lifetime: 220,
-    needed_lifetimes: [220],
-    deadlines: [2000],
-    end: 3000,
-  }
-
+  expect long.lifetime == 1000 and long.advised_lifetime == 220 and long.end == 3000
+  expect needs(long) == [220]
+  expect long.phases[0].times
+    == PhaseTimes { start: 0, end: 3000, deadline: 2000, time_to_confirm: 0 }
   expect timing_with("end 5ms").end == 5
 }
 
 test "each phase gets the time that it needs, though the advice rides out a brief one" {
   timing = timing_with("lifetime 300ms; at 1s loss 50%; at 2s loss 0%")
-  expect timing.deadlines == [600, 1000 + 8040, 2000 + 600]
+  expect deadlines(timing) == [600, 1000 + 8040, 2000 + 600]
   expect timing.advised_lifetime == 1220 and timing.end == 2900
 }
 
 test "a phase that's ridden out is judged by all that it needs, as if the lifetime had been set" {
   burst = "at 1s loss 50%; at 2s loss 0%"
   timing = timing_with(burst)
-  expect timing.deadlines[1] == 1000 + 2 * 4020 and timing.time_to_confirm(1) == 4020
+  expect deadlines(timing)[1] == 1000 + 2 * 4020 and timing.phases[1].times.time_to_confirm == 4020
   expect timing.end == 2000 + 3 * 1220
   expect timing == timing_with("{burst}; lifetime 1220ms")
 }
@@ -75,7 +76,7 @@ test "a later burst of loss doesn't excuse an unstable phase, or drag the run ou
 
 // The deadline of a phase at 9s, which is 2s if it's that of power on, and 11s if it's a new one.
 fn deadline_after(at_first: Str, changes: Str) -> Millis {
-  timing_with("lifetime 1s; {at_first}; at 9s {changes.replace(", ", "; at 9s ")}").deadlines[1]
+  deadlines(timing_with("lifetime 1s; {at_first}; at 9s {changes.replace(", ", "; at 9s ")}"))[1]
 }
 
 test deadline_after {
@@ -137,10 +138,10 @@ test "a phase is unstable just if a device is wrong after the time that the last
     at += rng.between(1, 1500)
   }
 
-  needs = timing_of(text).needed_lifetimes
+  needed = needs(timing_of(text))
   var deadline = 0
   for phase, outcome in run_text(text, seed, is_traced: true).outcomes {
-    if is_real[phase] { deadline = outcome.start + 2 * max(lifetime, needs[phase]) }
+    if is_real[phase] { deadline = outcome.start + 2 * max(lifetime, needed[phase]) }
     ends_wrong = outcome.routes != courses(outcome.right_routes)
     expect (outcome.verdict == :unstable)
       == (outcome.switches.any(switch => switch.at > deadline)
@@ -164,7 +165,9 @@ test "no changes that do nothing can save a run that's unstable" (seed: u64) {
 
   for _ in 0..rng.between(1, 20) {
     at = rng.between(start + 1, end)
-    for change in model.idle_changes(weather, edit rng) { text.add("at {at}ms {change}\n") }
+    for change in model.changes_that_do_nothing(weather, edit rng) {
+      text.add("at {at}ms {change}\n")
+    }
   }
 
   padded = run_text("{text}end {end}ms", seed).outcomes

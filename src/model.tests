@@ -155,7 +155,7 @@ pub fn Model.change_rank(edit self, edit rng: random.Rng) -> Text {
 }
 
 // Changes that together leave the model and its weather as they are.
-pub fn Model.idle_changes(self, weather: Str, edit rng: random.Rng) -> List<Text> {
+pub fn Model.changes_that_do_nothing(self, weather: Str, edit rng: random.Rng) -> List<Text> {
   id = rng.below(@ranks.size)
   var choices: List<List<Text>> = [
     ["rank d{id} {@ranks[id]}"],

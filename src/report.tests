@@ -16,6 +16,8 @@ const layout_text = """
   device dead id 0 rank 0
   link desk near
   link near far
+  lifetime 500ms
+  end 2s
   """
 
 test "a phase shows what was chosen, segment by segment, and marks whatever is wrong" {
@@ -41,15 +43,7 @@ test "a phase shows what was chosen, segment by segment, and marks whatever is w
 
   layout = layout_file.parse(layout_text)
   traffic = Traffic { sent: 4000, lost: 300, repeated: 20, late: 1 }
-  timing = Timing {
-    lifetime: 500,
-    advised_lifetime: 500,
-    needed_lifetimes: [500],
-    deadlines: [1000],
-    end: 2000,
-  }
-
-  expect describe(layout, timing, 7, Run { outcomes: [outcome], traffic }) == """
+  expect describe(layout, Timing.of(layout), 7, Run { outcomes: [outcome], traffic }) == """
     5 devices and 2 links, with seed 7.
     Devices announce every 100ms, and an announcement lasts 500ms.
 

@@ -62,7 +62,7 @@ test "a random layout settles after a random burst of trouble" (seed: u64) {
   model.expect_settled(run.outcomes[run.outcomes.size - 1])
 
   // The last phase settles in time with just the lifetime that it needs, whatever came before it.
-  needed = timing_of(text).needed_lifetimes[models.size - 1]
+  needed = timing_of(text).phases[models.size - 1].demand.needed_lifetime
   model.expect_settled(run_text("{text}lifetime {needed}ms", seed).outcomes[models.size - 1])
 
   // An earlier phase may be cut short, but it's never called settled or right when it wasn't.

@@ -5,7 +5,7 @@ import ./hall { Hall }
 import ./layout { Event, Layout, Link }
 import ./network { Network, Ticket, choices_at }
 import ./offers { Course, Id, Millis, Route, courses }
-import ./timing { Timing }
+import ./timing { PhaseTimes, Timing }
 import ./verdict { Verdict, judge }
 
 // A device took a new route, or went down.
@@ -100,11 +100,11 @@ spec fn Simulation.is_watching_all(self) -> Bool {
 }
 
 pub fn run(layout: Layout, timing: Timing, seed: u64, is_traced: Bool = false) -> Run uses nothing {
-  // The outcomes are just as `run_phase` judged them by their own deadlines, and leave out no part
+  // The outcomes are just as `run_phase` judged them by their own times, and leave out no part
   // of the run.
   claim every index, outcome in result.outcomes {
-    any Simulation.run_phase(_, _, _, deadline, _) returned judged {
-      judged == outcome and deadline == timing.deadlines.get(index)
+    any Simulation.run_phase(_, _, times) returned judged {
+      judged == outcome and times == timing.phases.get(index)?.times
     }
   }
 
@@ -116,22 +116,19 @@ pub fn run(layout: Layout, timing: Timing, seed: u64, is_traced: Bool = false) -
   var simulation = Simulation(layout, timing, seed, is_traced)
   simulation.start_announcing()
 
-  phases = layout.phases()
   var outcomes = List<Outcome>()
-  for index, phase in phases {
+  for index, phase in timing.phases {
     invariant is_unbroken(outcomes, simulation.network.now)
     invariant outcomes.size == index
     invariant every done, outcome in outcomes { has_lasted(outcome, timing, done) }
-    invariant index < phases.size or simulation.network.now == timing.end
+    invariant index < timing.phases.size or simulation.network.now == timing.end
     invariant every done, outcome in outcomes {
-      any Simulation.run_phase(_, _, _, used, _) returned judged {
-        judged == outcome and used == timing.deadlines.get(done)
+      any Simulation.run_phase(_, _, times) returned judged {
+        judged == outcome and times == timing.phases.get(done)?.times
       }
     }
 
-    end = phases.get(index + 1)?.start else timing.end
-    (deadline, to_confirm) = (timing.deadlines[index], timing.time_to_confirm(index))
-    outcomes.push(simulation.run_phase(phase.events, end, deadline, to_confirm))
+    outcomes.push(simulation.run_phase(phase.demand.events, phase.times))
   }
 
   Run { outcomes, traffic: simulation.traffic }
@@ -140,7 +137,7 @@ pub fn run(layout: Layout, timing: Timing, seed: u64, is_traced: Bool = false) -
 // Whether a phase that's called settled either had the lifetime that it needs, or stayed right for
 // that long.
 spec fn has_lasted(outcome: Outcome, timing: Timing, phase: Size) -> Bool {
-  needed = timing.needed_lifetimes.get(phase) else return false
+  needed = timing.phases.get(phase)?.demand.needed_lifetime else return false
   if outcome.verdict is :settled(after) {
     timing.lifetime >= needed or outcome.end - (outcome.start + after) >= needed
   }
@@ -171,13 +168,10 @@ fn Simulation.start_announcing(edit self) {
   for id in 0..@routes.size { @schedule(@rng.below(@interval), :announce(id)) }
 }
 
-fn Simulation.run_phase(
-  edit self,
-  events: [Event],
-  end: Millis,
-  deadline: Millis,
-  time_to_confirm: Millis,
-) -> Outcome {
+fn Simulation.run_phase(edit self, events: [Event], times: PhaseTimes) -> Outcome {
+  require times.start == @network.now
+
+  spec end = times.end
   claim result.start == old @network.now and result.end == end and end == @network.now
   claim @hall.is_right(result.right_routes)
 
@@ -188,24 +182,26 @@ fn Simulation.run_phase(
   // A phase is only called settled or right if every device was, from the time given until its end.
   claim if result.verdict is :settled(after) | :unconfirmed(after, _) {
     0 <= after
-      and (after == 0 or (result.start + after <= deadline and result.start + after < end))
+      and (after == 0 or (result.start + after <= times.deadline and result.start + after < end))
       and result.routes == courses(result.right_routes)
       and every time in result.start + after..end {
         @network.past[time] == courses(result.right_routes)
       }
   }
 
-  claim if result.verdict is :settled(after) { end - (result.start + after) >= time_to_confirm }
+  claim if result.verdict is :settled(after) {
+    end - (result.start + after) >= times.time_to_confirm
+  }
 
   // No other verdict excuses a device that's wrong after the deadline, however long ago that
   // passed.
   claim if result.verdict != :unstable {
-    every time in max(result.start, deadline)..end {
+    every time in max(result.start, times.deadline)..end {
       @network.past[time] == courses(result.right_routes)
     }
   }
 
-  start = @network.now
+  start = times.start
   @apply(events)
   for id in 0..@routes.size {
     // The events may have changed any device's choice, so each is watched afresh from here.
@@ -216,19 +212,13 @@ fn Simulation.run_phase(
     @observe(id)
   }
 
-  @run_until(end)
+  @run_until(times.end)
 
   right_routes = @hall.right_routes()
-  verdict = judge(
-    @routes,
-    courses(right_routes),
-    if @last_switch >= start { @last_switch - start } else { none },
-    end - start,
-    deadline - start,
-    time_to_confirm,
-  )
+  last_switch: Millis? = if @last_switch >= start { @last_switch } else { none }
+  verdict = judge(@routes, courses(right_routes), last_switch, times)
   switches = replace(edit @switches, [])
-  Outcome { start, end, events, switches, routes: @routes, right_routes, verdict }
+  Outcome { start, end: times.end, events, switches, routes: @routes, right_routes, verdict }
 }
 
 // Applies the events of one moment.

@@ -24,6 +24,12 @@ test "changes at one time apply in the order that they're written" {
   expect references(run_ring("at 5s restart desk; at 5s crash desk").outcomes[1]) == [none, 3, 3, 3]
 }
 
+// Runs a phase from now on, for a test that has no use for its verdict.
+fn Simulation.play(edit self, events: [Event], until: Millis) -> Outcome {
+  times = PhaseTimes { start: @network.now, end: until, deadline: until, time_to_confirm: 0 }
+  @run_phase(events, times)
+}
+
 // Looks at the devices themselves in every millisecond, with no help from reviews.
 test "the trace and the verdict agree with watching every device all the time" (seed: u64) {
   set_time_limit(120s)
@@ -39,7 +45,7 @@ test "the trace and the verdict agree with watching every device all the time" (
   var traced: List<Course?> = List.filled(4, none)
   for outcome in run(layout, timing, seed, is_traced: true).outcomes {
     for now in outcome.start..outcome.end {
-      _ = simulation.run_phase(outcome.events.filter(event => event.at == now), now + 1, 0, 0)
+      _ = simulation.play(outcome.events.filter(event => event.at == now), until: now + 1)
       chosen: List<Course?> = simulation.network.stations.map(station => {
         if station.is_up { station.device.choice(now - station.started).course() } else { none }
       })
@@ -173,12 +179,12 @@ test "a dead clock's stragglers do arrive, long after it has expired, and change
   var simulation = Simulation(layout, Timing.of(layout), 1, is_traced: true)
   simulation.start_announcing()
   phases = layout.phases()
-  _ = simulation.run_phase(phases[0].events, 10_000, 6000, 0)
-  expect references(simulation.run_phase(phases[1].events, 13_000, 16_000, 0)) == [none, 3, 3, 3]
+  _ = simulation.play(phases[0].events, until: 10_000)
+  expect references(simulation.play(phases[1].events, until: 13_000)) == [none, 3, 3, 3]
 
   stragglers = simulation.arrivals_from(0)
   expect stragglers.size > 20 and stragglers.any(at => at > 25_000)
-  expect simulation.run_phase([], 40_000, 16_000, 0).switches.is_empty()
+  expect simulation.play([], until: 40_000).switches.is_empty()
   expect simulation.arrivals_from(0).is_empty()
 }
 

@@ -3,49 +3,81 @@
 // Relaying never extends an announcement, so it has to last the whole way to the farthest device.
 // But a dead clock stays in control until its announcements expire, so shorter is better.
 import ./hall { Conditions, Hall }
-import ./layout { Layout, Period, Phase, Time, max_time }
+import ./layout { Event, Layout, Period, Phase, Time, max_time }
 import ./offers { Millis }
 
 // A run of lost messages that's less likely than this isn't allowed for.
 const negligible_chance = 1e-6
 
-pub data Timing {
-  lifetime: Period,
-  advised_lifetime: Period,        // The default, which is used unless the layout sets its own.
-  needed_lifetimes: List<Period>,  // What each phase's own wiring and conditions call for.
-  deadlines: List<Millis>,         // When each phase's time to settle runs out, or ran out.
-  end: Time,
+// What a phase asks of the devices, whatever lifetime is chosen.
+pub data Demand {
+  start: Time,
+  events: List<Event>,
+  does_nothing: Bool,
+  needed_lifetime: Period,  // What the phase's own wiring and conditions call for.
 }
+
+// The times that a phase is run and judged by.
+pub data PhaseTimes {
+  start: Millis,
+  end: Millis,
+  deadline: Millis,         // When the time to settle runs out, which may be before the start.
+  time_to_confirm: Millis,  // How long devices have to stay right to count as settled.
+}
+
+pub data TimedPhase { demand: Demand, times: PhaseTimes }
+
+pub type Timing {
+  pub readonly lifetime: Period,
+  // The default, which is used unless the layout sets its own.
+  pub readonly advised_lifetime: Period,
+  pub readonly phases: List<TimedPhase>,
+  pub readonly end: Time,
+}
+  claim @phases.size > 0 and is_well_timed(@phases, @lifetime, @end)
 
 // The lifetime or the whole run would be longer than any time that can be written.
 pub data TooLong {}
 
 pub fn Timing.of(layout: Layout) -> Timing uses nothing {
   claim if succeeds {
-    result.lifetime == (layout.lifetime else result.advised_lifetime)
-      and is_most_counted(result.advised_lifetime, layout.phases(), result.needed_lifetimes)
-      and covers_every_phase(result.advised_lifetime, layout.phases(), result.needed_lifetimes)
+    demands = result.phases.map(phase => phase.demand)
+    demands.map(demand => demand.start) == layout.phases().map(phase => phase.start)
+      and result.lifetime == (layout.lifetime else result.advised_lifetime)
+      and is_most_counted(result.advised_lifetime, demands)
+      and covers_every_phase(result.advised_lifetime, demands)
   }
 
-  phases = layout.phases()
-  var hall = Hall(layout), needed_lifetimes = List<Period>(), is_idle = List<Bool>()
-  for phase in phases {
-    before = copy hall
-    for event in phase.events { hall.apply(event.change) }
-    is_idle.push(does_nothing(phase, before, hall))
-    needed_lifetimes.push(lifetime_for(hall, layout.interval))
-  }
-
-  advised_lifetime = advise_lifetime(phases, needed_lifetimes)
+  demands = demands_of(layout)
+  advised_lifetime = advise_lifetime(demands)
   lifetime = layout.lifetime else advised_lifetime
-  deadlines = set_deadlines(phases, is_idle, needed_lifetimes, lifetime)
 
   // By default the last phase gets its time to settle, and half as long again to show that it stays
   // settled.
-  longer = max(lifetime, needed_lifetimes[needed_lifetimes.size - 1])
-  last_event = layout.events.last()?.at else 0
-  end = layout.end else Time.of(last_event + 3 * longer) else fail TooLong {}
-  Timing { lifetime, advised_lifetime, needed_lifetimes, deadlines, end }
+  last = demands[demands.size - 1]
+  longer = max(lifetime, last.needed_lifetime)
+  end = layout.end else Time.of(last.start + 3 * longer) else fail TooLong {}
+  Timing { lifetime, advised_lifetime, phases: time_phases(demands, lifetime, end), end }
+}
+
+fn demands_of(layout: Layout) -> List<Demand> {
+  claim if succeeds {
+    result.map(demand => demand.start) == layout.phases().map(phase => phase.start)
+  }
+
+  var hall = Hall(layout), demands = List<Demand>()
+  for phase in layout.phases() {
+    before = copy hall
+    for event in phase.events { hall.apply(event.change) }
+    demands.push(Demand {
+      start: phase.start,
+      events: phase.events,
+      does_nothing: does_nothing(phase, before, hall),
+      needed_lifetime: lifetime_for(hall, layout.interval),
+    })
+  }
+
+  demands
 }
 
 // A restart always does something, since the device forgets what it had heard.
@@ -55,79 +87,97 @@ fn does_nothing(phase: Phase, before: Hall, after: Hall) -> Bool {
 
 // The most that any phase counts for. A brief phase counts for less than it needs, since it's
 // enough that announcements from before it last through it, and then until new ones have spread.
-fn advise_lifetime(phases: [Phase], needs: [Period]) -> Period {
-  require phases.size == needs.size > 0
+fn advise_lifetime(demands: [Demand]) -> Period {
+  require demands.size > 0
 
-  claim is_most_counted(result, phases, needs)
-  claim covers_every_phase(result, phases, needs)
+  claim is_most_counted(result, demands)
+  claim covers_every_phase(result, demands)
 
-  last = phases.size - 1
-  var counted = needs[last], advised = needs[last]
+  last = demands.size - 1
+  var counted = demands[last].needed_lifetime, advised = counted
   for index in reverse 0..last {
-    invariant counted == counts_for(phases, needs, index)
-    invariant every done in index..phases.size { 0 < counts_for(phases, needs, done) <= advised }
+    invariant counted == counts_for(demands, index)
+    invariant every done in index..demands.size { 0 < counts_for(demands, done) <= advised }
 
-    length: Period = phases[index + 1].start - phases[index].start
-    counted = min(needs[index], length + counted)
+    length: Period = demands[index + 1].start - demands[index].start
+    counted = min(demands[index].needed_lifetime, length + counted)
     advised = max(advised, counted)
   }
 
   advised
 }
 
-spec fn counts_for(phases: [Phase], needs: [Period], index: Int) -> Int {
-  require 0 <= index < phases.size == needs.size
+spec fn counts_for(demands: [Demand], index: Int) -> Int {
+  require 0 <= index < demands.size
 
-  if index == phases.size - 1 { return needs[index] }
-  length = phases[index + 1].start - phases[index].start
-  min(needs[index], length + counts_for(phases, needs, index + 1))
+  if index == demands.size - 1 { return demands[index].needed_lifetime }
+  length = demands[index + 1].start - demands[index].start
+  min(demands[index].needed_lifetime, length + counts_for(demands, index + 1))
 }
 
-spec fn is_most_counted(lifetime: Int, phases: [Phase], needs: [Period]) -> Bool {
-  phases.size == needs.size
-    and every i in 0..phases.size { lifetime >= counts_for(phases, needs, i) }
-    and any i in 0..phases.size { lifetime == counts_for(phases, needs, i) }
+spec fn is_most_counted(lifetime: Int, demands: [Demand]) -> Bool {
+  every i in 0..demands.size { lifetime >= counts_for(demands, i) }
+    and any i in 0..demands.size { lifetime == counts_for(demands, i) }
 }
 
 // Whether each phase either gets what it needs, or gives way to another in less than a lifetime.
-spec fn covers_every_phase(lifetime: Int, phases: [Phase], needs: [Period]) -> Bool {
-  phases.size == needs.size and every i, need in needs {
-    lifetime >= need or (i + 1 < phases.size and lifetime > phases[i + 1].start - phases[i].start)
+spec fn covers_every_phase(lifetime: Int, demands: [Demand]) -> Bool {
+  every i, demand in demands {
+    lifetime >= demand.needed_lifetime
+      or (i + 1 < demands.size and lifetime > demands[i + 1].start - demand.start)
   }
 }
 
-// When every device has to be right. After a change, it takes one lifetime for old announcements to
-// expire, and another for new ones to spread.
-fn set_deadlines(
-  phases: [Phase],
-  is_idle: [Bool],
-  needs: [Period],
-  lifetime: Period,
-) -> List<Millis> {
-  require phases.size == is_idle.size == needs.size
+fn time_phases(demands: [Demand], lifetime: Period, end: Time) -> List<TimedPhase> {
+  claim identical(result.map(phase => phase.demand)[..], demands)
+  claim is_well_timed(result, lifetime, end)
 
-  claim result.size == phases.size and every i in 0..phases.size {
-    if i > 0 and is_idle[i] {
-      result[i] == result[i - 1]
+  var phases = List<TimedPhase>()
+  for index, demand in demands {
+    invariant phases.size == index
+      and every done in 0..index { identical(phases[done].demand, demands[done]) }
+    invariant is_well_timed(phases, lifetime, demands.get(index)?.start else end)
+
+    // After a change, it takes one lifetime for old announcements to expire, and another for new
+    // ones to spread.
+    needed = demand.needed_lifetime
+    deadline = if demand.does_nothing and phases.last() is some(previous) {
+      previous.times.deadline
     } else {
-      result[i] == phases[i].start + 2 * max(lifetime, needs[i])
+      demand.start + 2 * max(lifetime, needed)
     }
+
+    times = PhaseTimes {
+      start: demand.start,
+      end: demands.get(index + 1)?.start else end,
+      deadline,
+
+      // With too short a lifetime, devices may keep losing their reference, and be right in
+      // between.
+      time_to_confirm: if lifetime < needed { needed } else { 0 },
+    }
+
+    phases.push(TimedPhase { demand, times })
   }
 
-  var deadlines = List<Millis>()
-  for index, phase in phases {
-    usual = phase.start + 2 * max(lifetime, needs[index])
-    deadlines.push(if index > 0 and is_idle[index] { deadlines[index - 1] } else { usual })
-  }
-
-  deadlines
+  phases
 }
 
-// How long devices have to stay right before a phase counts as settled. With too short a lifetime
-// they may keep losing their reference, and be right in between.
-pub fn Timing.time_to_confirm(self, phase: Size) -> Millis {
-  needed = @needed_lifetimes[phase]
-  if @lifetime < needed { needed } else { 0 }
+// Whether each phase lasts until the next one or the `end`, has the right deadline, and has to be
+// confirmed just if it needs more than the `lifetime`.
+spec fn is_well_timed(phases: [TimedPhase], lifetime: Int, end: Int) -> Bool {
+  every i, phase in phases {
+    (demand, times) = (phase.demand, phase.times)
+    times.start == demand.start
+      and times.end == (if i + 1 < phases.size { phases[i + 1].demand.start } else { end })
+      and times.time_to_confirm
+        == (if lifetime >= demand.needed_lifetime { 0 } else { demand.needed_lifetime })
+      and if i > 0 and demand.does_nothing {
+        times.deadline == phases[i - 1].times.deadline
+      } else {
+        times.deadline == demand.start + 2 * max(lifetime, demand.needed_lifetime)
+      }
+  }
 }
 
 // Allows for the longest path in use, and for one link more.

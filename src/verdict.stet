@@ -1,5 +1,6 @@
 // Decides how a phase went.
 import ./offers { Course, Millis }
+import ./timing { PhaseTimes }
 
 pub type Verdict =
   // Every device was right from then until the phase ended.
@@ -12,27 +13,29 @@ pub type Verdict =
   | unstable
 
 // Each device has just one right route, so a switch means that it was wrong before or is wrong now.
-// Times count from the phase's start, so the time to settle is negative if it had already run out.
+// `last_switch` is the time of the phase's last one, if it had any.
 pub fn judge(
   routes: [Course?],
   right_routes: [Course?],
   last_switch: Millis?,
-  length: Millis,
-  time_to_settle: Millis,
-  time_to_confirm: Millis,
+  times: PhaseTimes,
 ) -> Verdict {
   spec is_right_in_time = routes == right_routes
-    and if last_switch is some(time) { time <= time_to_settle }
+    and if last_switch is some(time) { time <= times.deadline }
   claim (result is :settled(_))
-    == (is_right_in_time and length - (last_switch else 0) >= time_to_confirm)
+    == (is_right_in_time and times.end - (last_switch else times.start) >= times.time_to_confirm)
   claim (result is :settled(_) | :unconfirmed(_, _)) == is_right_in_time
 
-  if last_switch is some(time) and time > time_to_settle { return :unstable }
+  if last_switch is some(time) and time > times.deadline { return :unstable }
   if routes != right_routes {
-    return if length <= time_to_settle { :unfinished } else { :unstable }
+    return if times.end <= times.deadline { :unfinished } else { :unstable }
   }
 
-  after = last_switch else 0
-  if length - after < time_to_confirm { return :unconfirmed(after, time_to_confirm) }
+  right_since = last_switch else times.start
+  after = right_since - times.start
+  if times.end - right_since < times.time_to_confirm {
+    return :unconfirmed(after, times.time_to_confirm)
+  }
+
   :settled(after)
 }

@@ -5,30 +5,42 @@ import ./helpers { references, run_ring, run_text }
 import ./main { with_tool }
 import ./samples { pair, trio }
 
-fn judged(is_right: Bool, last_switch: Millis, length: Millis, to_confirm: Millis) -> Verdict {
-  right: Course? = Course { reference: 0, links: 0, via: 0 }
-  judge([if is_right { right } else { none }], [right], last_switch, length, 100, to_confirm)
+const right: List<Course?> = [Course { reference: 0, links: 0, via: 0 }]
+const wrong: List<Course?> = [none]
+
+// The times of a phase that starts at 1s, and has until 1.1s to settle.
+fn phase(end: Millis, time_to_confirm: Millis = 0) -> PhaseTimes {
+  PhaseTimes { start: 1000, end, deadline: 1100, time_to_confirm }
 }
 
-test judged {
-  true, 0, 0, 0      => :settled(0)
-  true, 100, 500, 0  => :settled(100)
-  true, 101, 500, 0  => :unstable
-  false, 50, 100, 0  => :unfinished
-  false, 50, 101, 0  => :unstable
-  true, 100, 150, 50 => :settled(100)
-  true, 100, 149, 50 => :unconfirmed(100, 50)
-  true, 101, 102, 50 => :unstable
-  false, 50, 60, 50  => :unfinished
+test "devices have until the deadline to be right" {
+  expect judge(right, right, last_switch: 1000, times: phase(end: 1000)) == :settled(0)
+  expect judge(right, right, last_switch: 1100, times: phase(end: 1500)) == :settled(100)
+  expect judge(right, right, last_switch: 1101, times: phase(end: 1500)) == :unstable
+  expect judge(wrong, right, last_switch: 1050, times: phase(end: 1100)) == :unfinished
+  expect judge(wrong, right, last_switch: 1050, times: phase(end: 1101)) == :unstable
+}
+
+fn to_confirm(end: Millis) -> PhaseTimes { phase(end, time_to_confirm: 50) }
+
+test "devices that are right in time may also have to stay right" {
+  expect judge(right, right, last_switch: 1100, times: to_confirm(end: 1150)) == :settled(100)
+  expect judge(right, right, last_switch: 1100, times: to_confirm(end: 1149))
+    == :unconfirmed(100, 50)
+  expect judge(right, right, last_switch: 1101, times: to_confirm(end: 1102)) == :unstable
+  expect judge(wrong, right, last_switch: 1050, times: to_confirm(end: 1060)) == :unfinished
 }
 
 test "once the time to settle has run out, a phase may settle, but only with no switch at all" {
-  right: Course? = Course { reference: 0, links: 0, via: 0 }
-  expect judge([right], [right], none, 50, -1, 50) == :settled(0)
-  expect judge([right], [right], none, 49, -1, 50) == :unconfirmed(0, 50)
-  expect judge([right], [right], 0, 50, 0, 50) == :settled(0)
-  expect judge([right], [right], 0, 50, -1, 50) == :unstable
-  expect judge([none], [right], none, 0, -1, 50) == :unstable
+  overdue = PhaseTimes { start: 1000, end: 1050, deadline: 999, time_to_confirm: 50 }
+  expect judge(right, right, last_switch: none, times: overdue) == :settled(0)
+  expect judge(right, right, last_switch: none, times: PhaseTimes { ..overdue, end: 1049 })
+    == :unconfirmed(0, 50)
+  expect judge(right, right, last_switch: 1000, times: PhaseTimes { ..overdue, deadline: 1000 })
+    == :settled(0)
+  expect judge(right, right, last_switch: 1000, times: overdue) == :unstable
+  expect judge(wrong, right, last_switch: none, times: PhaseTimes { ..overdue, end: 1000 })
+    == :unstable
 }
 
 test "a phase that's cut short is a failure only at the end of the run" {
