@@ -33,15 +33,13 @@ pub type Device {
   pub readonly lifetime: Millis,  // How long an announcement lasts. It's the same on all devices.
   pub readonly boot: Size,        // Counts restarts. It has to survive a crash, as the clock does.
   pub readonly sightings: Map<Id, Sighting>,
-
-  // One that has no links is the device's own clock, at a better rank that it used to announce.
-  pub readonly offers: List<Offer>,
+  pub readonly offers: List<Offer>,  // Other clocks, and any old ranks of its own.
 }
   claim if @sightings.is_empty() { @offers.is_empty() }
   claim every offer in @offers { is_better(offer.route, own_route(@clock)) }
   claim every offer in @offers {
     route = offer.route
-    if route.clock.id == @clock.id { route == own_route(route.clock) } else { route.links > 0 }
+    if @is_own_old_rank(offer) { route == own_route(route.clock) } else { route.links > 0 }
   }
   claim every i in 0..@offers.size, j in i..@offers.size {
     not is_preferred(@offers[j].route, @offers[i].route)
@@ -53,6 +51,20 @@ pub fn Device.new(clock: Clock, lifetime: Millis, boot: Size = 0) -> Device {
 
 pub fn own_route(clock: Clock) -> Route { Route { clock, links: 0, via: clock.id } }
 
+// An old rank is the device's own clock, at a better rank that it used to announce. Others may
+// follow the device on the strength of it for one more lifetime, and following one of them could
+// close a circle. So the device waits it out, by keeping it as an offer that other clocks have to
+// beat. It's never relayed.
+fn Device.old_rank_offer(self, now: Millis) -> Offer {
+  Offer { route: own_route(@clock), expires: now + @lifetime }
+}
+
+// Every other offer has crossed a link.
+fn is_old_rank(offer: Offer) -> Bool { offer.route.links == 0 }
+
+// The same idea for claims, which go by whose clock it is so that they don't rely on `is_old_rank`.
+spec fn Device.is_own_old_rank(self, offer: Offer) -> Bool { offer.route.clock.id == @clock.id }
+
 // Whether, from `now` until `until`, the device has a route as good as `clock` from `links` away.
 pub spec fn Device.can_match(self, clock: Clock, links: Int, until: Int, now: Int) -> Bool {
   until <= now or is_as_good(own_route(@clock), clock, links) or any offer in @offers {
@@ -60,8 +72,7 @@ pub spec fn Device.can_match(self, clock: Clock, links: Int, until: Int, now: In
   }
 }
 
-// Others may follow a device on the strength of its old rank for one more lifetime, and following
-// one of them could close a circle. So it keeps that rank as an offer, which others have to beat.
+// A device whose rank gets worse has to wait out its old rank.
 pub fn Device.set_rank(edit self, rank: Int, now: Millis) {
   claim @clock == Clock { rank, id: old @clock.id }
   claim @lifetime == old @lifetime and @boot == old @boot and identical(@sightings, old @sightings)
@@ -83,15 +94,16 @@ pub fn Device.set_rank(edit self, rank: Int, now: Millis) {
   }
 
   if rank == @clock.rank { return }
-  former = Offer { route: own_route(@clock), expires: now + @lifetime }
+  old_rank = @old_rank_offer(now)
   @clock.rank = rank
   if @sightings.is_empty() { return }  // It has had nobody to announce to.
   @offers =
-    shortlist((@offers + [former]).filter(offer => outranks(offer.route.clock, @clock)), now)
+    shortlist((@offers + [old_rank]).filter(offer => outranks(offer.route.clock, @clock)), now)
 }
 
-// The offer that the device follows, or none if it has no better one than its own clock.
-pub fn Device.followed(self, now: Millis) -> Offer? {
+// The best offer that hasn't expired, if there is one. It may be an old rank, and then the device
+// follows nobody.
+pub fn Device.best_offer(self, now: Millis) -> Offer? {
   claim if result is some(offer) { @offers.has(offer) and offer.expires > now }
   claim every other in @offers {
     other.expires <= now or (result is some(offer) and not is_preferred(other.route, offer.route))
@@ -100,7 +112,8 @@ pub fn Device.followed(self, now: Millis) -> Offer? {
   @offers.first_where(offer => offer.expires > now)
 }
 
-// The device's reference, and the neighbor that it follows it through.
+// The device's reference, and the neighbor that it follows it through. While an old rank is its
+// best offer, that's its own clock at the old rank.
 pub fn Device.choice(self, now: Millis) -> Route {
   claim result == own_route(@clock)
     or any offer in @offers { offer.route == result and offer.expires > now }
@@ -109,7 +122,7 @@ pub fn Device.choice(self, now: Millis) -> Route {
     offer.expires <= now or not is_preferred(offer.route, result)
   }
 
-  @followed(now)?.route else own_route(@clock)
+  @best_offer(now)?.route else own_route(@clock)
 }
 
 // Whether the device can itself follow `clock`, from `links` away, until its timer reads `until`.
@@ -143,7 +156,7 @@ pub spec fn announces(
   }
 }
 
-// Announces the device's own clock, and relays every offer that it holds of another's.
+// Announces the device's own clock, and relays every live offer but its old ranks.
 pub fn Device.message_for(self, neighbor: Id, now: Millis) -> Message {
   claim result.from == @clock.id and result.sent == Reading { boot: @boot, time: now }
   claim result.for_boot == @sightings.get(neighbor)?.sent.boot
@@ -157,7 +170,7 @@ pub fn Device.message_for(self, neighbor: Id, now: Millis) -> Message {
   claim if @sightings.get(neighbor) is some(seen) {
     announces(result, @clock, 0, now + @lifetime, seen) and every offer in @offers {
       offer.expires <= now
-        or offer.route.clock.id == @clock.id
+        or @is_own_old_rank(offer)
         or announces(result, offer.route.clock, offer.route.links, offer.expires, seen)
     }
   }
@@ -168,7 +181,7 @@ pub fn Device.message_for(self, neighbor: Id, now: Millis) -> Message {
 
   shift = sighting.sent.time - sighting.received
   own = Offer { route: own_route(@clock), expires: now + @lifetime }
-  relayed = @offers.filter(offer => offer.expires > now and offer.route.links > 0)
+  relayed = @offers.filter(offer => offer.expires > now and not is_old_rank(offer))
   announcements = (relayed + [own]).map(offer => Announcement {
     clock: offer.route.clock,
     links: offer.route.links,

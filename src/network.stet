@@ -24,8 +24,8 @@ pub data Station {
 // What a station follows at the true time `time`, if nothing happens to it before then.
 pub spec fn Station.choice_at(self, time: Int) -> Course? {
   if not @is_up { return none }
-  followed = @device.offers.first_where(offer => @started + offer.expires > time)
-  (followed?.route else own_route(@device.clock)).course()
+  best = @device.offers.first_where(offer => @started + offer.expires > time)
+  (best?.route else own_route(@device.clock)).course()
 }
 
 data Packet { to: Id, message: Message, news: News }
@@ -74,7 +74,8 @@ pub type Network {
       and (packet.message.for_boot else 0) <= @stations[packet.to].device.boot
   }
 
-  // So no deadline, in true time, is more than a lifetime after the clock's own announcement.
+  // So no deadline, in true time, is more than a lifetime after the clock's own announcement. Here
+  // and below, an offer with no links is one of the device's old ranks, which came in no message.
   claim every station in @stations {
     every offer in station.device.offers {
       deadline = station.started + offer.expires
@@ -215,8 +216,10 @@ pub fn Network.choice(self, id: Id) -> Route? {
   if station.is_up { station.device.choice(@now - station.started) } else { none }
 }
 
-// The true time at which a device's choice will lapse, unless it's on its own clock.
-pub fn Network.choice_expires(self, id: Id) -> Millis? {
+// The true time at which a device's best offer expires, or none if it has no live offer. Its choice
+// can't lapse any sooner. A device that's waiting out an old rank has such a time, though it's on
+// its own clock, and so may one that's down.
+pub fn Network.best_offer_expires(self, id: Id) -> Millis? {
   require id < @stations.size
 
   claim every time: Millis {
@@ -226,7 +229,7 @@ pub fn Network.choice_expires(self, id: Id) -> Millis? {
   }
 
   station = @stations[id]
-  offer = try station.device.followed(@now - station.started)
+  offer = try station.device.best_offer(@now - station.started)
   station.started + offer.expires
 }
 

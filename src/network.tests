@@ -50,11 +50,21 @@ test "a choice lapses at the time that was predicted, on a timer that started la
   network.restart(1)
   network.advance_to(500)
   network.tell(0, 1)
-  expect network.choice_expires(1) == 600 and network.choice_expires(0) is none
+  expect network.best_offer_expires(1) == 600 and network.best_offer_expires(0) is none
   network.advance_to(599)
   expect network.reference(1) == 0
   network.advance_to(600)
   expect network.reference(1) == 1
+}
+
+test "a device that waits out an old rank is on its own clock, until a time that's predicted" {
+  var network = Network([1, 2], lifetime)
+  network.tell(0, 1)
+  network.advance_to(30)
+  network.set_rank(0, 3)
+  expect network.reference(0) == 0 and network.best_offer_expires(0) == 30 + lifetime
+  network.advance_to(30 + lifetime)
+  expect network.best_offer_expires(0) is none
 }
 
 test "a message isn't kept once it has been delivered or lost" {

@@ -346,7 +346,7 @@ fn Simulation.arrive(edit self, ticket: Ticket, from: Id, to: Id) {
   }
 }
 
-// Notes a device's choice, and arranges to look again when that choice expires.
+// Notes a device's choice, and arranges to look again when its best offer expires.
 fn Simulation.observe(edit self, id: Id) {
   claim identical(@network, old @network) and identical(@hall, old @hall)
   claim @last_switch == old @last_switch or @last_switch == @network.now
@@ -364,7 +364,7 @@ fn Simulation.observe(edit self, id: Id) {
     if @is_traced { @switches.push(Switch { at: now, device: id, route }) }
   }
 
-  expires = @network.choice_expires(id) else return
+  expires = @network.best_offer_expires(id) else return
   if @reviews[id] is some(due) and now < due <= expires { return }
   @schedule(expires, :review(id))
   @reviews[id] = expires
