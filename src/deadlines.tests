@@ -16,7 +16,7 @@ fn deadlines(timing: Timing) -> List<Millis> { timing.phases.map(phase => phase.
 
 test "a run gets time to settle after its last event, even if its lifetime is too short" {
   short = timing_with("lifetime 7ms; at 1s heal")
-  expect short.lifetime == 7 and short.advised_lifetime == 220 and short.end == 1660
+  expect short.lifetimes.in_use == 7 and short.lifetimes.advised == 220 and short.end == 1660
   expect needs(short) == [220, 220]
   expect short.phases.map(phase => phase.times) == [
     PhaseTimes { start: 0, end: 1000, deadline: 440, time_to_confirm: 220 },
@@ -25,7 +25,7 @@ test "a run gets time to settle after its last event, even if its lifetime is to
   expect deadlines(timing_with("lifetime 7ms; at 1s restart a")) == [440, 1000 + 440]
 
   long = timing_with("lifetime 1s")
-  expect long.lifetime == 1000 and long.advised_lifetime == 220 and long.end == 3000
+  expect long.lifetimes.in_use == 1000 and long.lifetimes.advised == 220 and long.end == 3000
   expect needs(long) == [220]
   expect long.phases[0].times
     == PhaseTimes { start: 0, end: 3000, deadline: 2000, time_to_confirm: 0 }
@@ -35,7 +35,7 @@ test "a run gets time to settle after its last event, even if its lifetime is to
 test "each phase gets the time that it needs, though the advice rides out a brief one" {
   timing = timing_with("lifetime 300ms; at 1s loss 50%; at 2s loss 0%")
   expect deadlines(timing) == [600, 1000 + 8040, 2000 + 600]
-  expect timing.advised_lifetime == 1220 and timing.end == 2900
+  expect timing.lifetimes.advised == 1220 and timing.end == 2900
 }
 
 test "a phase that's ridden out is judged by all that it needs, as if the lifetime had been set" {

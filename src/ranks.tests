@@ -48,12 +48,12 @@ test "a new rank in a settled hall changes a reference only where another clock 
 
   var lifetime = 1
   for stage in models {
-    lifetime = max(lifetime, timing_of(stage.layout_text() + weather).lifetime)
+    lifetime = max(lifetime, timing_of(stage.layout_text() + weather).lifetimes.in_use)
   }
 
   var text = "{models[0].layout_text()}{weather}\n"
   for index, change in changes { text.add("at {3 * lifetime * (index + 1)}ms {change}\n") }
-  expect timing_of(text).lifetime == lifetime
+  expect timing_of(text).lifetimes.in_use == lifetime
 
   outcomes = run_text(text, seed, is_traced: true).outcomes
   for phase in 1..models.size {

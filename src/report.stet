@@ -6,30 +6,29 @@ import ./layout { Layout, Member }
 import ./offers { Course, Id, Millis }
 import ./simulation { Outcome, Run }
 import ./survey { Survey, Trial }
-import ./timing { Timing }
+import ./timing { Lifetimes, Timing }
 import ./verdict { Verdict }
 
 const max_devices_named = 5
-const lifetime_caveat = "the lifetime may be too short"
 
 pub fn describe(layout: Layout, timing: Timing, seed: u64, run: Run) -> Text uses nothing {
-  spec verdict = conclusion(run, timing)
+  spec verdict = conclusion(run, timing.lifetimes)
   claim result.ends_with("\n{verdict} The run ended at {format_time(timing.end)}.\n")
 
-  var text = introduction(layout, timing.lifetime, timing.advised_lifetime, seed)
+  var text = introduction(layout, timing.lifetimes, seed)
   for outcome in run.outcomes { text.add("\n{describe_phase(outcome, layout.members)}") }
 
   traffic = run.traffic
   text.add("\nMessages: {traffic.sent.with_commas()} sent, {traffic.lost.with_commas()} lost, ")
   text.add("{traffic.repeated.with_commas()} repeated, {traffic.late.with_commas()} late.\n")
-  text + "{conclusion(run, timing)} The run ended at {format_time(timing.end)}.\n"
+  text + "{conclusion(run, timing.lifetimes)} The run ended at {format_time(timing.end)}.\n"
 }
 
-fn conclusion(run: Run, timing: Timing) -> Text {
+fn conclusion(run: Run, lifetimes: Lifetimes) -> Text {
   claim (result == "FAILED.") == not run.is_success()
   claim (result == "Passed.")
     == (run.is_success()
-      and timing.lifetime >= timing.advised_lifetime
+      and lifetimes.in_use >= lifetimes.advised
       and every outcome in run.outcomes { outcome.verdict != :unfinished })
 
   var caveats = List<Text>()
@@ -40,23 +39,24 @@ fn conclusion(run: Run, timing: Timing) -> Text {
     caveats.push("{unfinished.with_commas()} of {phases} {verb} still settling")
   }
 
-  if timing.lifetime < timing.advised_lifetime { caveats.push(lifetime_caveat) }
-  passed_or_failed(run.is_success(), caveats)
+  passed_or_failed(run.is_success(), caveats, lifetimes)
 }
 
-fn passed_or_failed(is_success: Bool, caveats: [Text]) -> Text {
+// A pass gives its `caveats`, and then any about the lifetime.
+fn passed_or_failed(is_success: Bool, take caveats: List<Text>, lifetimes: Lifetimes) -> Text {
   if not is_success { return "FAILED." }
+  if lifetimes.may_be_too_short() { caveats.push("the lifetime may be too short") }
   if caveats.is_empty() { "Passed." } else { "Passed, but {caveats.join(", and ")}." }
 }
 
-fn introduction(layout: Layout, lifetime: Millis, advised_lifetime: Millis, seed: u64) -> Text {
+fn introduction(layout: Layout, lifetimes: Lifetimes, seed: u64) -> Text {
   devices = layout.members.size.with_noun("device", "devices")
   links = layout.links.size.with_noun("link", "links")
   var text = "{devices} and {links}, with seed {seed}.\n"
   text.add("Devices announce every {format_time(layout.interval)}, ")
-  text.add("and an announcement lasts {format_time(lifetime)}.\n")
-  if lifetime < advised_lifetime {
-    advised = format_time(advised_lifetime)
+  text.add("and an announcement lasts {format_time(lifetimes.in_use)}.\n")
+  if lifetimes.may_be_too_short() {
+    advised = format_time(lifetimes.advised)
     text.add("That may be too short for this layout. A lifetime of {advised} is advised.\n")
   }
 
@@ -120,7 +120,7 @@ pub fn describe_survey(layout: Layout, seed: u64, survey: Survey) -> Text uses n
   claim result.ends_with("\n{survey_conclusion(survey)}\n")
 
   schedule = survey.schedule
-  var text = introduction(layout, schedule.lifetime, schedule.advised_lifetime, seed)
+  var text = introduction(layout, schedule.lifetimes, seed)
   if layout.events.any(event => event.at > 0) { text.add("Events after 0s are left out.\n") }
   text.add("Each trial has its fault at {format_time(schedule.fault_at)}, ")
   text.add("its repair at {format_time(schedule.repair_at)} ")
@@ -146,15 +146,14 @@ fn survey_conclusion(survey: Survey) -> Text {
   claim result.starts_with("Passed.")
     == (survey.is_success()
       and survey.best_clocks.size <= 1
-      and survey.schedule.lifetime >= survey.schedule.advised_lifetime)
+      and survey.schedule.lifetimes.in_use >= survey.schedule.lifetimes.advised)
 
   var caveats = List<Text>()
   if survey.starts_in_pieces() {
     caveats.push("the hall starts in {survey.best_clocks.size.with_commas()} segments")
   }
 
-  if survey.schedule.lifetime < survey.schedule.advised_lifetime { caveats.push(lifetime_caveat) }
-  verdict = passed_or_failed(survey.is_success(), caveats)
+  verdict = passed_or_failed(survey.is_success(), caveats, survey.schedule.lifetimes)
   tried = survey.trials.size.with_commas()
   single_points = survey.trials.count(trial => trial.damage.is_single_point()).with_commas()
   "{verdict} Faults tried: {tried}. Single points of failure: {single_points}."
@@ -187,7 +186,7 @@ fn describe_fault(fault: Fault, members: [Member]) -> Text {
   }
 }
 
-// A trial's phases are long enough that each ends either settled or unstable.
+// `Schedule.of` makes a trial's phases long enough that each ends either settled or unstable.
 fn settling_time(verdict: Verdict) -> Text {
   if verdict is :settled(after) { format_time(after) } else { "NOT STABLE" }
 }

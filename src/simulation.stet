@@ -139,7 +139,7 @@ pub fn run(layout: Layout, timing: Timing, seed: u64, is_traced: Bool = false) -
 spec fn has_lasted(outcome: Outcome, timing: Timing, phase: Size) -> Bool {
   needed = timing.phases.get(phase)?.demand.needed_lifetime else return false
   if outcome.verdict is :settled(after) {
-    timing.lifetime >= needed or outcome.end - (outcome.start + after) >= needed
+    timing.lifetimes.in_use >= needed or outcome.end - (outcome.start + after) >= needed
   }
 }
 
@@ -156,7 +156,7 @@ fn Simulation.new(layout: Layout, timing: Timing, seed: u64, is_traced: Bool) ->
     interval: layout.interval,
     is_traced,
     hall: Hall(layout),
-    network: Network(layout.members.map(member => member.rank), timing.lifetime),
+    network: Network(layout.members.map(member => member.rank), timing.lifetimes.in_use),
     rng: random.new(seed),
     routes: List.filled(count, none),
     reviews: List.filled(count, none),

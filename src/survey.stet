@@ -1,20 +1,14 @@
 // Tries each single fault of a hall, and its repair, in a run of its own.
 import ./faults { Damage, Fault, single_faults }
 import ./hall { Hall }
-import ./layout { Event, Layout, Period, Time }
+import ./layout { Event, Layout, Time }
 import ./offers { Clock, Id }
 import ./simulation { Outcome, Run }
-import ./timing { Timing, TooLong, lifetime_for }
+import ./timing { Lifetimes, Timing, TooLong, lifetime_for }
 import ./verdict { Verdict }
 
 // What all of a survey's trials share.
-pub data Schedule {
-  lifetime: Period,
-  advised_lifetime: Period,
-  fault_at: Time,
-  repair_at: Time,
-  end: Time,
-}
+pub data Schedule { lifetimes: Lifetimes, fault_at: Time, repair_at: Time, end: Time }
 
 // How one phase of a trial went, and how many devices changed reference in it.
 pub data Response { verdict: Verdict, switched: Size }
@@ -69,7 +63,7 @@ pub fn Survey.of(layout: Layout, seed: u64) -> Survey uses nothing {
   start = Layout {
     ..layout,
     events: power_on_events(layout),
-    lifetime: schedule.lifetime,
+    lifetime: schedule.lifetimes.in_use,
     end: schedule.fault_at,
   }
 
@@ -138,23 +132,24 @@ fn Response.of(previous: Outcome, outcome: Outcome, fault: Fault) -> Response {
 
 fn Schedule.of(layout: Layout, hall: Hall) -> Schedule {
   claim if succeeds {
-    step = 3 * max(result.lifetime, result.advised_lifetime)
-    result.lifetime == (layout.lifetime else result.advised_lifetime)
+    step = 3 * max(result.lifetimes.in_use, result.lifetimes.advised)
+    result.lifetimes.in_use == (layout.lifetime else result.lifetimes.advised)
       and result.fault_at == step
       and result.repair_at == 2 * step
       and result.end == 3 * step
   }
 
-  var advised_lifetime = lifetime_for(hall, layout.interval)
+  var advised = lifetime_for(hall, layout.interval)
   for fault in single_faults(hall) {
-    advised_lifetime =
-      max(advised_lifetime, lifetime_for(fault.applied_to(copy hall), layout.interval))
+    advised = max(advised, lifetime_for(fault.applied_to(copy hall), layout.interval))
   }
 
-  lifetime = layout.lifetime else advised_lifetime
-  step = 3 * max(lifetime, advised_lifetime)
+  // No phase of any trial needs more than is advised. So with this step, each ends either settled
+  // or unstable, which are the only two verdicts that a survey's report has words for.
+  lifetimes = Lifetimes.of(layout, advised)
+  step = lifetimes.time_to_judge(advised)
   end = Time.of(3 * step) else fail TooLong {}
-  Schedule { lifetime, advised_lifetime, fault_at: step, repair_at: 2 * step, end }
+  Schedule { lifetimes, fault_at: step, repair_at: 2 * step, end }
 }
 
 fn power_on_events(layout: Layout) -> List<Event> { layout.events.filter(event => event.at == 0) }

@@ -13,21 +13,29 @@ fn schedule_with(lines: Str) -> Schedule {
 }
 
 test "the advised lifetime allows for the worst single fault" {
-  expect schedule_with("")
-    == Schedule { lifetime: 330, advised_lifetime: 330, fault_at: 990, repair_at: 1980, end: 2970 }
+  expect schedule_with("") == Schedule {
+    lifetimes: Lifetimes { in_use: 330, advised: 330 },
+    fault_at: 990,
+    repair_at: 1980,
+    end: 2970,
+  }
 }
 
 test "the advised lifetime allows for power on, though every fault needs less" {
-  expect schedule_with("cut a c").advised_lifetime == 330
-  expect schedule_with("crash c").advised_lifetime == 220
+  expect schedule_with("cut a c").lifetimes.advised == 330
+  expect schedule_with("crash c").lifetimes.advised == 220
 }
 
 test "a step is three times the longer of the lifetime that's set and the advised one" {
-  expect schedule_with("lifetime 7ms")
-    == Schedule { lifetime: 7, advised_lifetime: 330, fault_at: 990, repair_at: 1980, end: 2970 }
+  expect schedule_with("lifetime 7ms") == Schedule {
+    lifetimes: Lifetimes { in_use: 7, advised: 330 },
+    fault_at: 990,
+    repair_at: 1980,
+    end: 2970,
+  }
+
   expect schedule_with("lifetime 1s") == Schedule {
-    lifetime: 1000,
-    advised_lifetime: 330,
+    lifetimes: Lifetimes { in_use: 1000, advised: 330 },
     fault_at: 3000,
     repair_at: 6000,
     end: 9000,
@@ -35,7 +43,7 @@ test "a step is three times the longer of the lifetime that's set and the advise
 }
 
 test "changes at 0s count, and later ones and the end don't" {
-  expect schedule_with("at 0s loss 50%").lifetime == 3 * (20 * 100 + 2 * 5)
+  expect schedule_with("at 0s loss 50%").lifetimes.in_use == 3 * (20 * 100 + 2 * 5)
   expect schedule_with(each("at 1ms loss 50%", "at 1s delay 0s 30000y", "end 1ms"))
     == schedule_with("")
 }
@@ -43,7 +51,7 @@ test "changes at 0s count, and later ones and the end don't" {
 test "a need or a trial that's too long to represent is refused" {
   expect schedule_with("interval 15000y; lifetime 1s") fails TooLong {}
   expect schedule_with("lifetime 5000y") fails TooLong {}
-  expect schedule_with("lifetime 4000y").end == 9 * schedule_with("lifetime 4000y").lifetime
+  expect schedule_with("lifetime 4000y").end == 9 * schedule_with("lifetime 4000y").lifetimes.in_use
 }
 
 fn trial_of(fault: Fault, lines: Str, seed: u64) -> Trial {
@@ -110,15 +118,15 @@ test "a survey of a random layout matches the model, and each row matches its re
   for _ in 0..rng.below(3) { text.add("{model.disturb(edit rng)}\n") }
 
   mishaps = model.mishaps()
-  var advised = timing_of(text).lifetime
+  var advised = timing_of(text).lifetimes.in_use
   for mishap in mishaps {
-    advised = max(advised, timing_of(text + mishap.words).lifetime)
+    advised = max(advised, timing_of(text + mishap.words).lifetimes.in_use)
   }
 
   own = if rng.chance(0.5) { rng.between(1, advised + 100) } else { advised }
   setting = if own == advised { "" } else { "lifetime {own}ms\n" }
   survey = Survey.of(layout_of("{text}{setting}at 50ms crash d0\nend 60ms"), seed)
-  expect survey.schedule.advised_lifetime == advised and survey.schedule.lifetime == own
+  expect survey.schedule.lifetimes.advised == advised and survey.schedule.lifetimes.in_use == own
   expect survey.trials.size == mishaps.size
   expect survey.is_success() or own < advised
 

@@ -9,6 +9,7 @@ import ./offers { Clock }
 import ./report { describe_survey }
 import ./samples { chain, gps_chain }
 import ./survey { Response, Schedule, Survey, Trial }
+import ./timing { Lifetimes }
 
 const ring_of_six = """
   device gps id 9 rank 1
@@ -24,6 +25,14 @@ const ring_of_six = """
   link amp-c amp-d
   link amp-d gps
   """
+
+// For surveys that are made up, and never run.
+const schedule = Schedule {
+  lifetimes: Lifetimes { in_use: 1, advised: 1 },
+  fault_at: 3,
+  repair_at: 6,
+  end: 9,
+}
 
 // The table of faults.
 
@@ -168,7 +177,6 @@ fn survey_ending(count: Size) -> Text {
     to_repair: Response { verdict: :unstable, switched: count + 1 },
   }
 
-  schedule = Schedule { lifetime: 1, advised_lifetime: 1, fault_at: 3, repair_at: 6, end: 9 }
   survey = Survey {
     schedule,
     power_on: :settled(0),
@@ -368,7 +376,6 @@ test "a survey tells of just the segments that the hall starts in" (seed: u64) {
 
 // What a survey with no faults says of a hall in `count` segments.
 fn segment_lines(count: Size) -> List<Text> {
-  schedule = Schedule { lifetime: 1, advised_lifetime: 1, fault_at: 3, repair_at: 6, end: 9 }
   best_clocks = List.filled(count, Clock { rank: 1, id: 0 })
   survey = Survey { schedule, power_on: :settled(0), best_clocks, trials: [] }
   report = describe_survey(layout_of("device a id 1 rank 1"), 1, survey)

@@ -9,6 +9,39 @@ import ./offers { Millis }
 // A run of lost messages that's less likely than this isn't allowed for.
 const negligible_chance = 1e-6
 
+// The lifetime that devices are given, and the default for their layout.
+pub data Lifetimes { in_use: Period, advised: Period }
+
+// The advised lifetime is used unless the layout sets its own.
+pub fn Lifetimes.of(layout: Layout, advised: Period) -> Lifetimes {
+  Lifetimes { in_use: layout.lifetime else advised, advised }
+}
+
+pub fn Lifetimes.may_be_too_short(self) -> Bool { @in_use < @advised }
+
+// After a change, it takes one lifetime for old announcements to expire, and another for new ones
+// to spread.
+fn Lifetimes.time_to_settle(self, needed: Period) -> Millis { 2 * max(@in_use, needed) }
+
+// With a shorter lifetime than is needed, devices may keep losing their reference, and be right in
+// between.
+fn Lifetimes.time_to_confirm(self, needed: Period) -> Millis {
+  if @in_use < needed { needed } else { 0 }
+}
+
+// Two lifetimes to settle, and a third to show that devices stay settled. A phase that lasts this
+// long, and needs no more than `most_needed`, ends either settled or unstable.
+pub fn Lifetimes.time_to_judge(self, most_needed: Period) -> Millis {
+  claim every needed: Period {
+    if needed <= most_needed {
+      result > @time_to_settle(needed)
+        and result - @time_to_settle(needed) >= @time_to_confirm(needed)
+    }
+  }
+
+  3 * max(@in_use, most_needed)
+}
+
 // What a phase asks of the devices, whatever lifetime is chosen.
 pub data Demand {
   start: Time,
@@ -28,13 +61,11 @@ pub data PhaseTimes {
 pub data TimedPhase { demand: Demand, times: PhaseTimes }
 
 pub type Timing {
-  pub readonly lifetime: Period,
-  // The default, which is used unless the layout sets its own.
-  pub readonly advised_lifetime: Period,
+  pub readonly lifetimes: Lifetimes,
   pub readonly phases: List<TimedPhase>,
   pub readonly end: Time,
 }
-  claim @phases.size > 0 and is_well_timed(@phases, @lifetime, @end)
+  claim @phases.size > 0 and is_well_timed(@phases, @lifetimes.in_use, @end)
 
 // The lifetime or the whole run would be longer than any time that can be written.
 pub data TooLong {}
@@ -43,21 +74,17 @@ pub fn Timing.of(layout: Layout) -> Timing uses nothing {
   claim if succeeds {
     demands = result.phases.map(phase => phase.demand)
     demands.map(demand => demand.start) == layout.phases().map(phase => phase.start)
-      and result.lifetime == (layout.lifetime else result.advised_lifetime)
-      and is_most_counted(result.advised_lifetime, demands)
-      and covers_every_phase(result.advised_lifetime, demands)
+      and result.lifetimes.in_use == (layout.lifetime else result.lifetimes.advised)
+      and is_most_counted(result.lifetimes.advised, demands)
+      and covers_every_phase(result.lifetimes.advised, demands)
   }
 
   demands = demands_of(layout)
-  advised_lifetime = advise_lifetime(demands)
-  lifetime = layout.lifetime else advised_lifetime
-
-  // By default the last phase gets its time to settle, and half as long again to show that it stays
-  // settled.
+  lifetimes = Lifetimes.of(layout, advise_lifetime(demands))
   last = demands[demands.size - 1]
-  longer = max(lifetime, last.needed_lifetime)
-  end = layout.end else Time.of(last.start + 3 * longer) else fail TooLong {}
-  Timing { lifetime, advised_lifetime, phases: time_phases(demands, lifetime, end), end }
+  default_end = last.start + lifetimes.time_to_judge(last.needed_lifetime)
+  end = layout.end else Time.of(default_end) else fail TooLong {}
+  Timing { lifetimes, phases: time_phases(demands, lifetimes, end), end }
 }
 
 fn demands_of(layout: Layout) -> List<Demand> {
@@ -128,33 +155,27 @@ spec fn covers_every_phase(lifetime: Int, demands: [Demand]) -> Bool {
   }
 }
 
-fn time_phases(demands: [Demand], lifetime: Period, end: Time) -> List<TimedPhase> {
+fn time_phases(demands: [Demand], lifetimes: Lifetimes, end: Time) -> List<TimedPhase> {
   claim identical(result.map(phase => phase.demand)[..], demands)
-  claim is_well_timed(result, lifetime, end)
+  claim is_well_timed(result, lifetimes.in_use, end)
 
   var phases = List<TimedPhase>()
   for index, demand in demands {
     invariant phases.size == index
       and every done in 0..index { identical(phases[done].demand, demands[done]) }
-    invariant is_well_timed(phases, lifetime, demands.get(index)?.start else end)
+    invariant is_well_timed(phases, lifetimes.in_use, demands.get(index)?.start else end)
 
-    // After a change, it takes one lifetime for old announcements to expire, and another for new
-    // ones to spread.
-    needed = demand.needed_lifetime
     deadline = if demand.does_nothing and phases.last() is some(previous) {
       previous.times.deadline
     } else {
-      demand.start + 2 * max(lifetime, needed)
+      demand.start + lifetimes.time_to_settle(demand.needed_lifetime)
     }
 
     times = PhaseTimes {
       start: demand.start,
       end: demands.get(index + 1)?.start else end,
       deadline,
-
-      // With too short a lifetime, devices may keep losing their reference, and be right in
-      // between.
-      time_to_confirm: if lifetime < needed { needed } else { 0 },
+      time_to_confirm: lifetimes.time_to_confirm(demand.needed_lifetime),
     }
 
     phases.push(TimedPhase { demand, times })

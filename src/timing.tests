@@ -9,7 +9,7 @@ import ./samples { chain, gps_chain, hall_layout, ring_of_four, triangle }
 // The timing of the triangle, with `lines` added.
 pub fn timing_with(lines: Str) -> Timing { timing_of("{triangle}; {lines}") }
 
-fn lifetime_with(lines: Str) -> Int { timing_with(lines).lifetime }
+fn lifetime_with(lines: Str) -> Int { timing_with(lines).lifetimes.in_use }
 
 test "the lifetime allows for distance, loss and delay" {
   expect lifetime_with("") == 2 * (100 + 2 * 5)
