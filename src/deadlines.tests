@@ -1,10 +1,11 @@
 // How long each phase gets to settle, and that a change that does nothing gives it no longer.
 import random
 import server/scenarios { CommandResult, run_command }
+import ./course { courses_of }
 import ./helpers { draw_conditions, run_ring, run_text, timing_of }
 import ./main { outline, with_tool }
 import ./model { draw_model, weathers }
-import ./offers { Millis, courses }
+import ./offers { Millis }
 import ./samples { sample_hall_without_events, trio }
 import ./timing { PhaseTimes, Timing, timing_with }
 
@@ -142,7 +143,7 @@ test "a phase is unstable just if a device is wrong after the time that the last
   var deadline = 0
   for phase, outcome in run_text(text, seed, is_traced: true).outcomes {
     if is_real[phase] { deadline = outcome.start + 2 * max(lifetime, needed[phase]) }
-    ends_wrong = outcome.routes != courses(outcome.right_routes)
+    ends_wrong = outcome.courses != courses_of(outcome.right_routes)
     expect (outcome.verdict == :unstable)
       == (outcome.switches.any(switch => switch.at > deadline)
         or (ends_wrong and outcome.end > deadline))

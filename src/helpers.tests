@@ -33,7 +33,9 @@ pub fn run_ring(lines: Str, seed: u64 = 1) -> Run {
   run_text("{ring_of_four}; {lines}", seed, is_traced: true)
 }
 
-pub fn references(outcome: Outcome) -> List<Id?> { outcome.routes.map(route => route?.reference) }
+pub fn references(outcome: Outcome) -> List<Id?> {
+  outcome.courses.map(course => course?.reference)
+}
 
 // Sets every condition and link that bears on the ring of four's lifetime, at the time `at`.
 pub fn draw_conditions(edit rng: random.Rng, at: Millis) -> Text {

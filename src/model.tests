@@ -59,22 +59,22 @@ pub fn Model.expect_settled(self, outcome: Outcome) {
 
 pub fn Model.expect_right(self, outcome: Outcome) {
   links = @distances()
-  for id, chosen in outcome.routes {
+  for id, chosen in outcome.courses {
     expect (chosen is not none) == @is_up[id]
-    route = chosen else continue
-    winner = route.reference
+    course = chosen else continue
+    winner = course.reference
     for other, rank in @ranks {
       if links[id][other] < unreachable {
-        expect outcome.routes[other]?.reference == winner
+        expect outcome.courses[other]?.reference == winner
         expect @ranks[winner] < rank or (@ranks[winner] == rank and winner <= other)
       }
     }
 
-    expect route.links == links[id][winner]
+    expect course.links == links[id][winner]
     if id != winner {
-      expect links[id][route.via] == 1 and links[route.via][winner] == route.links - 1
-      for lower in 0..route.via {
-        expect links[id][lower] != 1 or links[lower][winner] >= route.links
+      expect links[id][course.via] == 1 and links[course.via][winner] == course.links - 1
+      for lower in 0..course.via {
+        expect links[id][lower] != 1 or links[lower][winner] >= course.links
       }
     }
   }

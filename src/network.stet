@@ -2,8 +2,9 @@
 //
 // The caller decides who sends to whom and when, what arrives and what crashes. So whatever holds
 // of a Network holds for every layout, and for any loss, delay, repeat or split.
+import ./course { Course, course_of }
 import ./device { Device, Message, Reading, own_route }
-import ./offers { Clock, Course, Id, Millis, Route, is_as_good, is_better }
+import ./offers { Clock, Id, Millis, Route, is_as_good, is_better }
 
 // Names a message that's on its way.
 pub type Ticket = Size
@@ -21,11 +22,11 @@ pub data Station {
   news: News,
 }
 
-// What a station follows at the true time `time`, if nothing happens to it before then.
-pub spec fn Station.choice_at(self, time: Int) -> Course? {
+// A station's course at the true time `time`, if nothing happens to it before then.
+pub spec fn Station.course_at(self, time: Int) -> Course? {
   if not @is_up { return none }
   best = @device.offers.first_where(offer => @started + offer.expires > time)
-  (best?.route else own_route(@device.clock)).course()
+  course_of(best?.route else own_route(@device.clock))
 }
 
 data Packet { to: Id, message: Message, news: News }
@@ -40,7 +41,7 @@ pub type Network {
   in_flight: Map<Ticket, Packet>,
   next_ticket: Ticket,
 
-  // For each millisecond that has gone by, what each device was following as it ended.
+  // For each millisecond that has gone by, each device's course as it ended.
   pub readonly past: ProofOnly<List<List<Course?>>>,
 
   // Every rank that a device has given up.
@@ -189,12 +190,12 @@ pub fn Network.new(ranks: [Int], lifetime: Millis) -> Network {
   Network { lifetime, now: 0, stations, in_flight: Map(), next_ticket: 0, past: proof_only([]) }
 }
 
-// What a device follows now, or none if it's down.
+// A device's route now, or none if it's down.
 pub fn Network.choice(self, id: Id) -> Route? {
   require id < @stations.size
 
   claim (result is not none) == @stations[id].is_up
-  claim result?.course() == @stations[id].choice_at(@now)
+  claim course_of(result) == @stations[id].course_at(@now)
 
   // Another device's clock is in control only for a lifetime after the newest of its messages that
   // got through, by whatever path and however late.
@@ -209,7 +210,7 @@ pub fn Network.choice(self, id: Id) -> Route? {
 
   // A device never follows its own clock by way of a neighbor.
   claim if result is some(route) and (route.links == 0 or route.clock.id == id) {
-    route.course() == Course { reference: id, links: 0, via: id }
+    course_of(route) == Course { reference: id, links: 0, via: id }
   }
 
   station = @stations[id]
@@ -224,7 +225,7 @@ pub fn Network.best_offer_expires(self, id: Id) -> Millis? {
 
   claim every time: Millis {
     if time >= @now and (result is none or (result is some(lapse) and time < lapse)) {
-      @stations[id].choice_at(time) == @stations[id].choice_at(@now)
+      @stations[id].course_at(time) == @stations[id].course_at(@now)
     }
   }
 
@@ -238,14 +239,14 @@ pub fn Network.advance_to(edit self, time: Millis) {
 
   claim identical(self, Network { ..old self, now: time, past: @past })
   claim (old @past).is_prefix_of(@past)
-  claim every moment in old @now..time { @past[moment] == choices_at(@stations, moment) }
+  claim every moment in old @now..time { @past[moment] == courses_at(@stations, moment) }
 
-  @past = proof_only(@past + range_list(@now, time).map(moment => choices_at(@stations, moment)))
+  @past = proof_only(@past + range_list(@now, time).map(moment => courses_at(@stations, moment)))
   @now = time
 }
 
-pub spec fn choices_at(stations: [Station], time: Int) -> [Course?] {
-  stations.map(station => station.choice_at(time))
+pub spec fn courses_at(stations: [Station], time: Int) -> [Course?] {
+  stations.map(station => station.course_at(time))
 }
 
 // Puts a message on its way. Sending twice at one moment makes two copies of the same message.

@@ -13,13 +13,6 @@ pub data Clock { rank: Int, id: Id }
 // device's own clock has no links, and goes through that device itself.
 pub data Route { clock: Clock, links: Size, via: Id }
 
-// A route without the rank that its clock was heard with. It's what runs are judged and traced by.
-pub data Course { reference: Id, links: Size, via: Id }
-
-pub fn Route.course(self) -> Course { Course { reference: @clock.id, links: @links, via: @via } }
-
-pub fn courses(routes: [Route?]) -> List<Course?> { routes.map(route => route?.course()) }
-
 // A route that may be followed until the device's own timer reads `expires`.
 pub data Offer { route: Route, expires: Millis }
 

@@ -61,7 +61,7 @@ test "a new rank in a settled hall changes a reference only where another clock 
     for switch in outcomes[phase].switches {
       best = models[phase].best_clock_for(switch.device)
       if best == models[phase - 1].best_clock_for(switch.device) {
-        expect switch.route?.reference == best
+        expect switch.course?.reference == best
       }
     }
   }

@@ -1,9 +1,10 @@
 // Words a run or a survey for the technician.
 import time
 import unicode
+import ./course { Course, course_of }
 import ./faults { Fault }
 import ./layout { Layout, Member }
-import ./offers { Course, Id, Millis }
+import ./offers { Id, Millis }
 import ./simulation { Outcome, Run }
 import ./survey { Survey, Trial }
 import ./timing { Lifetimes, Timing }
@@ -69,7 +70,7 @@ fn describe_phase(outcome: Outcome, members: [Member]) -> Text {
   var text = "At {format_time(outcome.start)}: {causes.join(", ")}\n"
   for switch in outcome.switches {
     name = members[switch.device].name
-    text.add("  {format_time(switch.at)}: {name} {describe_route(switch.route, members)}\n")
+    text.add("  {format_time(switch.at)}: {name} {describe_course(switch.course, members)}\n")
   }
 
   end = format_time(outcome.end)
@@ -81,12 +82,12 @@ fn describe_phase(outcome: Outcome, members: [Member]) -> Text {
     :unstable => "  NOT STABLE: devices were wrong after they'd had time to settle. At {end}:\n"
   })
 
-  for line in route_table(outcome, members).lines() { text.add("  {line.trim_end()}\n") }
+  for line in course_table(outcome, members).lines() { text.add("  {line.trim_end()}\n") }
   text
 }
 
 // Lists each segment from its rightful reference outward, and then the devices that are down.
-fn route_table(outcome: Outcome, members: [Member]) -> Text {
+fn course_table(outcome: Outcome, members: [Member]) -> Text {
   ids = List.filled_by(members.size, id => Id(id))
   order = ids.sorted_by(id => match outcome.right_routes[id] {
     some(right) => (false, right.clock.rank, right.clock.id, right.links)
@@ -95,12 +96,12 @@ fn route_table(outcome: Outcome, members: [Member]) -> Text {
 
   var rows: List<List<Text>> = [["device", "reference", "via", "links", ""]]
   for id in order {
-    (chosen, right) = (outcome.routes[id], outcome.right_routes[id]?.course())
-    remark = if chosen == right { "" } else { "(expected: {describe_route(right, members)})" }
+    (chosen, right) = (outcome.courses[id], course_of(outcome.right_routes[id]))
+    remark = if chosen == right { "" } else { "(expected: {describe_course(right, members)})" }
     rows.push(match chosen {
-      some(route) => {
-        via = if route.links == 0 { "-" } else { members[route.via].name }
-        [members[id].name, members[route.reference].name, via, "{route.links}", remark]
+      some(course) => {
+        via = if course.links == 0 { "-" } else { members[course.via].name }
+        [members[id].name, members[course.reference].name, via, "{course.links}", remark]
       }
       none => [members[id].name, "(down)", "-", "-", remark]
     })
@@ -109,11 +110,11 @@ fn route_table(outcome: Outcome, members: [Member]) -> Text {
   unicode.format_table(rows, [:left, :left, :left, :right, :left])
 }
 
-fn describe_route(chosen: Course?, members: [Member]) -> Text {
-  route = chosen else return "is down"
-  if route.links == 0 { return "uses its own clock" }
-  distance = route.links.with_noun("link", "links")
-  "follows {members[route.reference].name} via {members[route.via].name}, {distance} away"
+fn describe_course(chosen: Course?, members: [Member]) -> Text {
+  course = chosen else return "is down"
+  if course.links == 0 { return "uses its own clock" }
+  distance = course.links.with_noun("link", "links")
+  "follows {members[course.reference].name} via {members[course.via].name}, {distance} away"
 }
 
 pub fn describe_survey(layout: Layout, seed: u64, survey: Survey) -> Text uses nothing {

@@ -1,8 +1,9 @@
 // What a run's report says of each phase, and in its last line.
 import server/scenarios { CommandResult }
+import ./course { Course, courses_of }
 import ./layout_file
 import ./main { outline, with_tool }
-import ./offers { Clock, Route, courses }
+import ./offers { Clock, Route }
 import ./samples { chain, hall_layout }
 import ./simulation { Switch, Traffic }
 import ./verdict { Verdict }
@@ -29,14 +30,14 @@ test "a phase shows what was chosen, segment by segment, and marks whatever is w
     Route { clock: amp, links: 0, via: 3 },
     Route { clock: desk, links: 0, via: 4 },
   ]
-  var routes = courses(right_routes)
-  routes[1] = Course { reference: 0, links: 3, via: 2 }
+  var courses = courses_of(right_routes)
+  courses[1] = Course { reference: 0, links: 3, via: 2 }
   outcome = Outcome {
     start: 0,
     end: 2000,
     events: [],
-    switches: [Switch { at: 1500, device: 1, route: routes[1] }],
-    routes,
+    switches: [Switch { at: 1500, device: 1, course: courses[1] }],
+    courses,
     right_routes,
     verdict: :unstable,
   }
@@ -71,7 +72,7 @@ fn last_line(verdicts: List<Verdict>) -> Text {
       end: 0,
       events: [],
       switches: [],
-      routes: [none],
+      courses: [none],
       right_routes: [none],
       verdict,
     }

@@ -1,10 +1,10 @@
 // Where devices end up, in small halls and in comparison with the slow model.
 import random
 import server/scenarios { CommandResult, run_command, write_file }
+import ./course { Course }
 import ./helpers { references, run_ring, run_text, timing_of }
 import ./main { with_tool }
 import ./model { Model, all_pairs, draw_model, weathers }
-import ./offers { Course }
 import ./samples { gps_chain, hall_layout }
 
 test "when the reference crashes, each device moves to the next best within a lifetime" (
@@ -17,8 +17,8 @@ test "when the reference crashes, each device moves to the next best within a li
 
 test "a cut with a way around it changes paths, and never the reference" (seed: u64) {
   outcome = run_ring("at 5s cut desk left", seed).outcomes[1]
-  expect outcome.routes[1] == Course { reference: 0, links: 3, via: 3 }
-  expect outcome.switches.all(switch => switch.route?.reference == 0)
+  expect outcome.courses[1] == Course { reference: 0, links: 3, via: 3 }
+  expect outcome.switches.all(switch => switch.course?.reference == 0)
 }
 
 test "each side of a split picks its own reference, until it heals" {

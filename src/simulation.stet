@@ -1,24 +1,25 @@
 // Runs a layout: announces on schedule, mistreats messages at random, and watches what devices
 // choose.
 import random
+import ./course { Course, course_of, courses_of }
 import ./hall { Hall }
 import ./layout { Event, Layout, Link }
-import ./network { Network, Ticket, choices_at }
-import ./offers { Course, Id, Millis, Route, courses }
+import ./network { Network, Ticket, courses_at }
+import ./offers { Id, Millis, Route }
 import ./timing { PhaseTimes, Timing }
 import ./verdict { Verdict, judge }
 
-// A device took a new route, or went down.
-pub data Switch { at: Millis, device: Id, route: Course? }
+// A device took a new course, or went down.
+pub data Switch { at: Millis, device: Id, course: Course? }
 
-// How one phase went. `routes` is what each device had chosen by its end.
+// How one phase went. `courses` is what each device had chosen by its end.
 pub data Outcome {
   start: Millis,
   end: Millis,
   events: List<Event>,
   switches: List<Switch>,  // Empty unless the run was traced.
-  routes: List<Course?>,
-  right_routes: List<Route?>,
+  courses: List<Course?>,
+  right_routes: List<Route?>,  // These have ranks, which put the report's segments in order.
   verdict: Verdict,
 }
 
@@ -53,7 +54,7 @@ type Simulation {
   hall: Hall,
   network: Network,
   rng: random.Rng,
-  routes: List<Course?>,   // Each device's choice, as last observed.
+  courses: List<Course?>,  // Each device's course, as last observed.
   reviews: List<Millis?>,  // When each device's next review is due.
   tasks: Heap<Task> = Heap(),
   next_serial: Int = 0,
@@ -61,11 +62,11 @@ type Simulation {
   switches: List<Switch> = [],
   last_switch: Millis = 0,
 }
-  claim @routes.size == @network.stations.size and @reviews.size == @routes.size
+  claim @courses.size == @network.stations.size and @reviews.size == @courses.size
 
   // The hall that a run is judged by has the same devices as the network, with the same ones
   // running.
-  claim @hall.ranks.size == @routes.size
+  claim @hall.ranks.size == @courses.size
   claim every id, station in @network.stations {
     station.device.clock.rank == @hall.ranks[id] and station.is_up == @hall.is_up[id]
   }
@@ -77,26 +78,26 @@ type Simulation {
     }
   }
 
-  // No switch goes unseen: `routes` is what the devices have really followed, ever since the last.
+  // No switch goes unseen: `courses` is what the devices have really followed, ever since the last.
   claim 0 <= @last_switch <= @network.now
-  claim every time in @last_switch..@network.now { @network.past[time] == @routes }
+  claim every time in @last_switch..@network.now { @network.past[time] == @courses }
 
 // Whether device `id` is to be reviewed at `time` or before.
 spec fn has_review(tasks: [Task], id: Id, time: Int) -> Bool {
   any task in tasks { task.action == :review(id) and task.at <= time }
 }
 
-// Whether a device's noted route will stay its real one until it's next reviewed.
+// Whether a device's noted course will stay its real one until it's next reviewed.
 spec fn Simulation.is_watching(self, id: Id) -> Bool {
-  id < @routes.size and every time: Millis {
+  id < @courses.size and every time: Millis {
     time < @network.now
-      or @network.stations[id].choice_at(time) == @routes[id]
+      or @network.stations[id].course_at(time) == @courses[id]
       or has_review(@tasks.items(), id, time)
   }
 }
 
 spec fn Simulation.is_watching_all(self) -> Bool {
-  every id in 0..@routes.size { @is_watching(id) }
+  every id in 0..@courses.size { @is_watching(id) }
 }
 
 pub fn run(layout: Layout, timing: Timing, seed: u64, is_traced: Bool = false) -> Run uses nothing {
@@ -158,14 +159,14 @@ fn Simulation.new(layout: Layout, timing: Timing, seed: u64, is_traced: Bool) ->
     hall: Hall(layout),
     network: Network(layout.members.map(member => member.rank), timing.lifetimes.in_use),
     rng: random.new(seed),
-    routes: List.filled(count, none),
+    courses: List.filled(count, none),
     reviews: List.filled(count, none),
   }
 }
 
 // Devices don't announce in step with one another.
 fn Simulation.start_announcing(edit self) {
-  for id in 0..@routes.size { @schedule(@rng.below(@interval), :announce(id)) }
+  for id in 0..@courses.size { @schedule(@rng.below(@interval), :announce(id)) }
 }
 
 fn Simulation.run_phase(edit self, events: [Event], times: PhaseTimes) -> Outcome {
@@ -175,17 +176,17 @@ fn Simulation.run_phase(edit self, events: [Event], times: PhaseTimes) -> Outcom
   claim result.start == old @network.now and result.end == end and end == @network.now
   claim @hall.is_right(result.right_routes)
 
-  // The routes that are reported are the devices' real ones, in the phase's last millisecond.
-  claim result.routes
-    == if end > result.start { @network.past[end - 1] } else { choices_at(@network.stations, end) }
+  // The courses that are reported are the devices' real ones, in the phase's last millisecond.
+  claim result.courses
+    == if end > result.start { @network.past[end - 1] } else { courses_at(@network.stations, end) }
 
   // A phase is only called settled or right if every device was, from the time given until its end.
   claim if result.verdict is :settled(after) | :unconfirmed(after, _) {
     0 <= after
       and (after == 0 or (result.start + after <= times.deadline and result.start + after < end))
-      and result.routes == courses(result.right_routes)
+      and result.courses == courses_of(result.right_routes)
       and every time in result.start + after..end {
-        @network.past[time] == courses(result.right_routes)
+        @network.past[time] == courses_of(result.right_routes)
       }
   }
 
@@ -197,16 +198,16 @@ fn Simulation.run_phase(edit self, events: [Event], times: PhaseTimes) -> Outcom
   // passed.
   claim if result.verdict != :unstable {
     every time in max(result.start, times.deadline)..end {
-      @network.past[time] == courses(result.right_routes)
+      @network.past[time] == courses_of(result.right_routes)
     }
   }
 
   start = times.start
   @apply(events)
-  for id in 0..@routes.size {
+  for id in 0..@courses.size {
     // The events may have changed any device's choice, so each is watched afresh from here.
     invariant every seen in 0..id {
-      @is_watching(seen) and @routes[seen] == @network.stations[seen].choice_at(start)
+      @is_watching(seen) and @courses[seen] == @network.stations[seen].course_at(start)
     }
 
     @observe(id)
@@ -216,9 +217,9 @@ fn Simulation.run_phase(edit self, events: [Event], times: PhaseTimes) -> Outcom
 
   right_routes = @hall.right_routes()
   last_switch: Millis? = if @last_switch >= start { @last_switch } else { none }
-  verdict = judge(@routes, courses(right_routes), last_switch, times)
+  verdict = judge(@courses, courses_of(right_routes), last_switch, times)
   switches = replace(edit @switches, [])
-  Outcome { start, end: times.end, events, switches, routes: @routes, right_routes, verdict }
+  Outcome { start, end: times.end, events, switches, courses: @courses, right_routes, verdict }
 }
 
 // Applies the events of one moment.
@@ -254,7 +255,7 @@ fn Simulation.run_until(edit self, end: Millis) {
   claim old @network.now <= @network.now == end and identical(@hall, old @hall)
   claim @last_switch == old @last_switch or old @network.now <= @last_switch < end
   claim if end == old @network.now {
-    @routes == old @routes and identical(@network.stations, old @network.stations)
+    @courses == old @courses and identical(@network.stations, old @network.stations)
   }
 
   while @tasks.peek() is some(next) and next.at < end {
@@ -288,7 +289,7 @@ spec fn Simulation.has_only_sent(self, before: Simulation) -> Bool {
   identical(@hall, before.hall)
     and identical(@network.stations, before.network.stations)
     and @network.now == before.network.now
-    and @routes == before.routes
+    and @courses == before.courses
     and @last_switch == before.last_switch
     and every task in before.tasks.items() { @tasks.items().has(task) }
 }
@@ -346,22 +347,22 @@ fn Simulation.arrive(edit self, ticket: Ticket, from: Id, to: Id) {
   }
 }
 
-// Notes a device's choice, and arranges to look again when its best offer expires.
+// Notes a device's course, and arranges to look again when its best offer expires.
 fn Simulation.observe(edit self, id: Id) {
   claim identical(@network, old @network) and identical(@hall, old @hall)
   claim @last_switch == old @last_switch or @last_switch == @network.now
-  claim @routes == (old @routes).with_item_at(id, @network.stations[id].choice_at(@network.now))
+  claim @courses == (old @courses).with_item_at(id, @network.stations[id].course_at(@network.now))
   claim @is_watching(id)
-  claim every other in 0..@routes.size {
+  claim every other in 0..@courses.size {
     if (old self).is_watching(other) { @is_watching(other) }
   }
 
   now = @network.now
-  route = @network.choice(id)?.course()
-  if route != @routes[id] {
-    @routes[id] = route
+  course = course_of(@network.choice(id))
+  if course != @courses[id] {
+    @courses[id] = course
     @last_switch = now
-    if @is_traced { @switches.push(Switch { at: now, device: id, route }) }
+    if @is_traced { @switches.push(Switch { at: now, device: id, course }) }
   }
 
   expires = @network.best_offer_expires(id) else return

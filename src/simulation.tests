@@ -47,21 +47,21 @@ test "the trace and the verdict agree with watching every device all the time" (
     for now in outcome.start..outcome.end {
       _ = simulation.play(outcome.events.filter(event => event.at == now), until: now + 1)
       chosen: List<Course?> = simulation.network.stations.map(station => {
-        if station.is_up { station.device.choice(now - station.started).course() } else { none }
+        if station.is_up { course_of(station.device.choice(now - station.started)) } else { none }
       })
 
       for switch in outcome.switches {
-        if switch.at == now { traced[switch.device] = switch.route }
+        if switch.at == now { traced[switch.device] = switch.course }
       }
 
       expect traced == chosen
       if outcome.verdict is :settled(after) | :unconfirmed(after, _)
           and now >= outcome.start + after {
-        expect chosen == courses(outcome.right_routes)
+        expect chosen == courses_of(outcome.right_routes)
       }
     }
 
-    expect outcome.routes == traced
+    expect outcome.courses == traced
   }
 }
 
@@ -170,7 +170,7 @@ test "a dead clock's stragglers never bring it back" {
   result = run_ring("lifetime 3s; repeat 50%; late 30% 20s; at 10s crash desk; end 40s")
   expect result.traffic.late > 100 and result.is_success()
   expect result.outcomes[1].switches.all(
-    switch => switch.at < 13_000 or switch.route?.reference == 3
+    switch => switch.at < 13_000 or switch.course?.reference == 3
   )
 }
 
@@ -191,7 +191,7 @@ test "a dead clock's stragglers do arrive, long after it has expired, and change
 test "a dead clock takes control through a message that outlived it, until that expires" {
   text = "{pair}; delay 1s 1s; lifetime 5s; at 1500ms crash desk"
   outcome = run_text(text, is_traced: true).outcomes[1]
-  expect outcome.switches.map(switch => (switch.device, switch.route?.reference))
+  expect outcome.switches.map(switch => (switch.device, switch.course?.reference))
     == [(0, none), (1, 0), (1, 1)]
   expect 2000 <= outcome.switches[1].at < 2200 and outcome.switches[2].at < 6500
 }

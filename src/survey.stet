@@ -124,7 +124,7 @@ fn run_traced(layout: Layout, seed: u64) -> Run {
 fn Response.of(previous: Outcome, outcome: Outcome, fault: Fault) -> Response {
   changes = outcome.switches.filter(switch => {
     fault != :crash(switch.device)
-      and switch.route?.reference != previous.routes[switch.device]?.reference
+      and switch.course?.reference != previous.courses[switch.device]?.reference
   })
 
   Response { verdict: outcome.verdict, switched: Set.of(changes.map(switch => switch.device)).size }

@@ -95,7 +95,7 @@ fn responses(run: Run, mishap: Mishap) -> List<Response> {
   for outcome in run.outcomes {
     var switched = Set<Int>()
     for switch in outcome.switches {
-      reference = switch.route?.reference else -1
+      reference = switch.course?.reference else -1
       is_victim = mishap.named == [switch.device]
       if references.get(switch.device) != reference and not is_victim {
         switched.add(switch.device)

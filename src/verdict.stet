@@ -1,5 +1,6 @@
 // Decides how a phase went.
-import ./offers { Course, Millis }
+import ./course { Course }
+import ./offers { Millis }
 import ./timing { PhaseTimes }
 
 pub type Verdict =
@@ -12,22 +13,22 @@ pub type Verdict =
   // Some device was wrong even after that time.
   | unstable
 
-// Each device has just one right route, so a switch means that it was wrong before or is wrong now.
-// `last_switch` is the time of the phase's last one, if it had any.
+// Each device has just one right course, so a switch means that it was wrong before or is wrong
+// now. `last_switch` is the time of the phase's last one, if it had any.
 pub fn judge(
-  routes: [Course?],
-  right_routes: [Course?],
+  courses: [Course?],
+  right_courses: [Course?],
   last_switch: Millis?,
   times: PhaseTimes,
 ) -> Verdict {
-  spec is_right_in_time = routes == right_routes
+  spec is_right_in_time = courses == right_courses
     and if last_switch is some(time) { time <= times.deadline }
   claim (result is :settled(_))
     == (is_right_in_time and times.end - (last_switch else times.start) >= times.time_to_confirm)
   claim (result is :settled(_) | :unconfirmed(_, _)) == is_right_in_time
 
   if last_switch is some(time) and time > times.deadline { return :unstable }
-  if routes != right_routes {
+  if courses != right_courses {
     return if times.end <= times.deadline { :unfinished } else { :unstable }
   }
 
