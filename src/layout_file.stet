@@ -37,8 +37,7 @@ fn Line.misused(self, keyword: Str) -> Invalid {
 
 // Lines may come in any order, so this reads devices first, then links, and then the rest.
 pub fn parse(text: Str) -> Layout uses nothing {
-  with_line_feeds = text.replace("\r\n", "\n").replace("\r", "\n")
-  lines = split_lines(with_line_feeds)
+  lines = split_lines(text)
   members = read_members(lines.filter(line => line.words[0] == "device"))
   var ids = Map<Text, Id>()
   for id, member in members { ids[member.name] = id }
@@ -69,16 +68,25 @@ pub fn parse(text: Str) -> Layout uses nothing {
   layout
 }
 
-// Leaves out comments and blank lines, so every Line has a word.
+// Numbers a file's lines, and leaves out a byte order mark, comments and blank lines. So every Line
+// has a word.
 fn split_lines(text: Str) -> List<Line> {
-  var lines = List<Line>()
-  for index, whole in text.trim_prefix("\u{feff}").lines() {
-    line = Line { number: index + 1, words: whole.cut('#').0.words().list() }
-    if line.words.any(word => word.char_list().any(char => char.is_unsafe_to_print())) {
-      fail line.invalid("there's a control character")
-    }
+  var lines = List<Line>(), number = 0
 
-    if not line.words.is_empty() { lines.push(line) }
+  // `lines` splits at LF and CR LF. A lone CR has to end a line too, or in a file that has only
+  // those, the first comment would swallow all the rest.
+  for piece in text.trim_prefix("\u{feff}").lines() {
+    for whole in piece.split('\r') {
+      number += 1
+      content = whole.cut('#').0.trim()
+      if content.is_empty() { continue }
+      line = Line { number, words: content.words().list() }
+      if line.words.any(word => word.chars.any(char => char.is_unsafe_to_print())) {
+        fail line.invalid("there's a control character")
+      }
+
+      lines.push(line)
+    }
   }
 
   lines

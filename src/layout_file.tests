@@ -125,6 +125,7 @@ test complaint {
   "rank z 1"                  => "there's no device named 'z'"
   "rank a good"               => "'good' isn't a rank, such as 1"
   "explode a"                 => "unknown word 'explode'"
+  "\u{a0}"                    => "unknown word '\u{a0}'"
   "at 1s"                     => "expected 'at TIME CHANGE'"
   "at 1s link a c"            => "'link' can't come after 'at'"
   "at soon heal"              => "'soon' isn't a time, such as 250ms or 2s"
