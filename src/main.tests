@@ -111,3 +111,22 @@ test "a report that can't be written exits with 3" with scenarios {
     expect process.wait_for_exit(1m) == 3
   })
 }
+
+const readme: [u8] = embed "../README.md"
+const small_layout: [u8] = embed "../examples/small.layout"
+
+fn is_shown_in_readme(text: Str) -> Bool {
+  indented = text.lines().map(line => if line == "" { "" } else { "    {line}" })
+  readme.contains("\n\n{indented.join("\n")}\n\n")
+}
+
+test "the README's layout, report and survey are just as it shows them" with scenarios {
+  expect is_shown_in_readme(small_layout.utf8_lossy())
+  with_tool(() => {
+    write_file("small", small_layout)
+    result = run_command(each("small", "small --survey"))
+    expect result.exit_code == 0
+      and not result.stdout.is_empty()
+      and is_shown_in_readme(result.stdout)
+  })
+}
