@@ -28,43 +28,36 @@ None.
     trials were run.
 
 ## Other rules that a user would notice
+These are the ones that neither SPEC.md nor README.md gives.
+
+### Devices
 - All devices share one interval and one lifetime.
 - Between paths of one length, the neighbor with the lower id wins.
 - A device announces to a neighbor only after it has heard from it, so joining takes a round trip.
 - A device doesn't detect a cut link or a dead neighbor. It keeps that route until it expires.
-- While a restarted device waits, it announces its own clock and relays nothing. Devices whose only
-  path is through it may fall back to another clock meanwhile. That's the accepted price of rule 3.
-  There's no wait at first power on.
-- For one lifetime after its rank gets worse, a device follows only a clock that beats its old rank, and
-  otherwise stays on its own. That's the price of rule 3 too. There's no such wait if it has heard from
-  nobody since it booted, as at 0s.
-- Of several ranks that a device is given at one time, only the last has any effect.
+- A restarted device still announces its own clock while it waits. Devices whose only path is through it
+  may fall back to another clock meanwhile. There's no wait at first power on.
+- A device waits out an old rank however briefly it had it, unless it has heard from nobody since it
+  booted, as at 0s. This wait and the one after a restart are the accepted price of rule 3.
 - Devices compare announcements by the ranks that they carry. So while a reference's old and new ranks
   are both about, a device may briefly take another path to it, which counts as a switch.
-- A lapse counts even if it's mended in its own millisecond. A phase looks at every device before the
-  messages that are due at its start, so it may see such a lapse where a run without that phase wouldn't.
-- Timers may disagree on the time but run at one rate, and boot counts survive a crash.
+
+### Changes and messages
+- Changes at the same time apply in the order that they're written, and before any message that's due
+  then. Of several ranks that a device is given at one time, only the last has any effect.
 - Restarting a running device reboots it. Crashing one that's down, or cutting a cut link, does nothing.
-- Changes at the same time apply in the order that they're written, and before any message that's
-  due then.
 - A message is lost if its link is cut when it's sent or when it arrives, or if its recipient is down
   when it arrives. So it can outlive its sender, or outlast a split.
-- Under `loss 100%`, each device counts as a segment of its own.
-- Each phase's wiring and conditions need a certain lifetime. A phase counts for the lesser of that
-  need, and its own length plus what the next phase counts for. The last counts for all that it needs,
-  whatever `end` says. The default lifetime is the most that any phase counts for, and the report warns
-  only if the layout sets a shorter one.
+
+### Times and verdicts
+- By default the last phase lasts three lifetimes, or three times the lifetime that it needs if that's
+  longer. That holds even if it does nothing.
+- A phase that does nothing is judged only by what happens in it, from its first millisecond. So it can
+  be settled after an unstable one.
 - A layout is refused if any phase, however brief, needs more than the longest time that can be
   written, which is about 36,000 years.
-- Devices get two lifetimes to settle after a phase that does something. If that phase needs a longer
-  lifetime than the layout sets, the one that it needs is used for this, and in the last phase for the
-  run's end.
-- A phase that does nothing is judged only by what happens in it, from its first millisecond. So it can
-  be settled after an unstable one, and it still counts as the last event for the default end.
-- With the lifetime that a phase needs, being right until it ends counts as settled, however briefly.
-  With a shorter one, devices have to stay right for the one that's needed, which can miss a rare lapse.
-- An earlier phase that's cut short doesn't fail a run, which still exits with 0. The last line counts
-  the phases that say "Still settling", out of all of them, and not those that say "Right after".
+
+### Surveys
 - A survey checks later events and `end` as any run does, so a mistake in one is still bad input. After
   that they count for nothing, even if one would need too long a lifetime. An `end` alone doesn't bring
   the line "Events after 0s are left out."
