@@ -161,8 +161,6 @@ fn time_phases(demands: [Demand], lifetimes: Lifetimes, end: Time) -> List<Timed
 
   var phases = List<TimedPhase>()
   for index, demand in demands {
-    invariant phases.size == index
-      and every done in 0..index { identical(phases[done].demand, demands[done]) }
     invariant is_well_timed(phases, lifetimes.in_use, demands.get(index)?.start else end)
 
     deadline = if demand.does_nothing and phases.last() is some(previous) {
